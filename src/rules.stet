@@ -1,0 +1,60 @@
+// What a caller can ask for, and what makes a crop acceptable.
+//
+// The spec functions are the terms of the library's claims. They call none of the code that they
+// judge, so that one slip can't change both.
+
+import ./rect { Rect }
+
+// The proportions of a crop, such as 16 by 9 or 1920 by 1080. No crop is narrower than `min_width`
+// pixels.
+pub data Shape { width: Int, height: Int, min_width: Int = 0 }
+
+// An `essential` box is wholly in every crop. An `uncut` one is wholly in or wholly out.
+pub type Protection = essential | uncut
+
+// A box that the editor has marked.
+pub data Mark { box: Rect, protection: Protection }
+
+pub spec fn has_pixels(rect: Rect) -> Bool { rect.left < rect.right and rect.top < rect.bottom }
+
+pub spec fn is_within(inner: Rect, outer: Rect) -> Bool {
+  inner.left >= outer.left
+    and inner.top >= outer.top
+    and inner.right <= outer.right
+    and inner.bottom <= outer.bottom
+}
+
+pub spec fn are_apart(a: Rect, b: Rect) -> Bool {
+  a.right <= b.left or b.right <= a.left or a.bottom <= b.top or b.bottom <= a.top
+}
+
+pub spec fn respects(crop: Rect, mark: Mark) -> Bool {
+  is_within(mark.box, crop) or (mark.protection is :uncut and are_apart(mark.box, crop))
+}
+
+pub spec fn respects_all(crop: Rect, marks: [Mark]) -> Bool {
+  every mark in marks { respects(crop, mark) }
+}
+
+pub fn Mark.forbids(self, crop: Rect) -> Bool {
+  claim if has_pixels(crop) and has_pixels(@box) { result == not respects(crop, self) }
+
+  if crop.contains(@box) { return false }
+
+  match @protection {
+    :essential => true
+    :uncut => not crop.intersection(@box).is_empty()
+  }
+}
+
+spec fn shows(rect: Rect, x: Int, y: Int) -> Bool {
+  rect.left <= x < rect.right and rect.top <= y < rect.bottom
+}
+
+// The harm, pixel by pixel: a crop never loses a pixel of an essential box, and never shows one
+// pixel of any marked box while it loses another.
+pub proof fn no_subject_is_harmed(crop: Rect, mark: Mark, x: Int, y: Int, x2: Int, y2: Int) {
+  require respects(crop, mark), shows(mark.box, x, y), shows(mark.box, x2, y2)
+  claim if mark.protection is :essential { shows(crop, x, y) }
+  claim shows(crop, x, y) == shows(crop, x2, y2)
+}
