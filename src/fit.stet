@@ -1,0 +1,92 @@
+// Finds crops that the editor's marks allow, without looking at the picture. These searches are
+// exact to the pixel: if they find nothing, there's nothing to find.
+
+import ./rect { Rect }
+import ./rules { Mark, has_pixels, respects, respects_all }
+
+// Says whether a crop has this size, and has its top left pixel in `corners`.
+pub spec fn is_placed(crop: Rect, width: Int, height: Int, corners: Rect) -> Bool {
+  crop.right - crop.left == width
+    and crop.bottom - crop.top == height
+    and corners.left <= crop.left < corners.right
+    and corners.top <= crop.top < corners.bottom
+}
+
+// Returns the leftmost crop of this size that the marks allow and whose top left pixel is in
+// `corners`. A mark that forbids one position rules out a whole block of them, which is skipped, so
+// the time depends on the number of marks and not on the number of pixels.
+pub fn first_fit(marks: [Mark], width: Int, height: Int, corners: Rect) -> Rect? {
+  proved require width > 0, height > 0, every mark in marks { has_pixels(mark.box) }
+  claim if result is some(crop) {
+    is_placed(crop, width, height, corners) and respects_all(crop, marks)
+  }
+
+  claim if result is none { is_ruled_out(marks, width, height, corners) }
+
+  var left = corners.left
+  while left < corners.right {
+    invariant left >= corners.left
+    invariant is_ruled_out(marks, width, height, Rect { ..corners, right: left })
+    decreases corners.right - left
+
+    var top = corners.top, next_left = corners.right
+    while top < corners.bottom {
+      invariant top >= corners.top and left < next_left <= corners.right
+      invariant is_ruled_out(marks, width, height, Rect {
+        left,
+        top: corners.top,
+        right: next_left,
+        bottom: top,
+      })
+
+      decreases corners.bottom - top
+
+      crop = Rect.at(left, top, width, height)
+      obstacle = marks.first_where(mark => mark.forbids(crop)) else return crop
+      block = forbidden_block(obstacle, crop, corners)
+      next_left = min(next_left, block.right)
+      top = block.bottom
+    }
+
+    left = next_left
+  }
+
+  none
+}
+
+spec fn is_ruled_out(marks: [Mark], width: Int, height: Int, corners: Rect) -> Bool {
+  every crop: Rect {
+    if is_placed(crop, width, height, corners) { not respects_all(crop, marks) }
+  }
+}
+
+// Given a crop that the mark forbids, returns a block of top left corners, to the right of the
+// crop's and below it, at all of which the mark still forbids it.
+fn forbidden_block(mark: Mark, crop: Rect, corners: Rect) -> Rect {
+  proved require not respects(crop, mark), crop.left < corners.right, crop.top < corners.bottom
+  claim result.left == crop.left and result.top == crop.top and has_pixels(result)
+  claim every moved: Rect {
+    if is_placed(moved, crop.right - crop.left, crop.bottom - crop.top, result) {
+      not respects(moved, mark)
+    }
+  }
+
+  box = mark.box
+
+  // The crop can get past an uncut box, but never past an essential one.
+  var block = match mark.protection {
+    :essential => Rect { ..crop, right: corners.right, bottom: corners.bottom }
+    :uncut => Rect { ..crop, right: box.right, bottom: box.bottom }
+  }
+
+  // Unless it has already passed the box's left or top edge, it may take the box in before that.
+  if crop.left <= box.left and crop.top <= box.top {
+    if crop.right < box.right {
+      block.right = box.right - crop.width()
+    } else {
+      block.bottom = box.bottom - crop.height()
+    }
+  }
+
+  block
+}
