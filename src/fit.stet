@@ -2,7 +2,38 @@
 // exact to the pixel: if they find nothing, there's nothing to find.
 
 import ./rect { Rect }
-import ./rules { Mark, has_pixels, respects, respects_all }
+import ./rules { Mark, Shape, has_pixels, qualifies, respects, respects_all }
+
+// Returns a crop of the largest size that qualifies anywhere in the photograph.
+pub fn largest_fit(photo: Rect, shape: Shape, marks: [Mark]) -> Rect? {
+  proved require has_pixels(photo), shape.width > 0, shape.height > 0
+  proved require every mark in marks { has_pixels(mark.box) }
+  claim if result is some(crop) { qualifies(crop, photo, shape, marks) }
+  claim every other: Rect {
+    if qualifies(other, photo, shape, marks) {
+      result is some(crop) and other.right - other.left <= crop.right - crop.left
+    }
+  }
+
+  widest = min(photo.width(), photo.height() * shape.width / shape.height)
+  for width in reverse max(shape.min_width, 1)..widest + 1 {
+    invariant every other: Rect {
+      if qualifies(other, photo, shape, marks) { other.right - other.left < width }
+    }
+
+    height = shape.height_for(width) else continue
+    found = first_fit(marks, width, height, corners_within(photo, width, height))
+    if found is not none { return found }
+  }
+
+  none
+}
+
+// Returns where the top left pixel of a crop of this size can be, if it's to stay in the
+// photograph.
+pub fn corners_within(photo: Rect, width: Int, height: Int) -> Rect {
+  Rect { ..photo, right: photo.right - width + 1, bottom: photo.bottom - height + 1 }
+}
 
 // Says whether a crop has this size, and has its top left pixel in `corners`.
 pub spec fn is_placed(crop: Rect, width: Int, height: Int, corners: Rect) -> Bool {

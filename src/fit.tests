@@ -1,4 +1,6 @@
-import ./samples { Sketches, Small, essential, keeps_subjects_whole, marks_in, uncut }
+import ./samples {
+  Sketches, Small, SmallShape, all_crops, essential, keeps_subjects_whole, marks_in, uncut,
+}
 
 test "a crop moves just far enough to take in an essential box" {
   found = first_fit([essential(50, 60, 10, 10)], 30, 20, Rect.at(0, 0, 100, 100))
@@ -26,4 +28,34 @@ test "skipping finds what trying every position does" (
   }
 
   expect first_fit(marks, width, height, Rect.at(1, 2, 9, 8)) == allowed.first()
+}
+
+const photo = Rect.at(0, 0, 1000, 700)
+
+fn largest(width: Int, height: Int, min_width: Int, marks: [Mark]) -> Rect? {
+  largest_fit(photo, Shape { width, height, min_width }, marks)
+}
+
+test largest {
+  16, 9, 0, []                          => Rect.at(0, 0, 992, 558)
+  1920, 1080, 0, []                     => Rect.at(0, 0, 992, 558)
+  1, 1, 700, []                         => Rect.at(0, 0, 700, 700)
+  1, 1, 701, []                         => none
+  1001, 1000, 0, []                     => none  // No smaller size has exactly those proportions.
+  1, 1, 0, [essential(100, 0, 700, 10)] => Rect.at(100, 0, 700, 700)
+  1, 1, 0, [essential(100, 0, 701, 10)] => none
+  1, 1, 0, [uncut(100, 0, 800, 400)]    => Rect.at(0, 400, 300, 300)
+  1, 1, 0, [uncut(100, 0, 800, 400), essential(0, 0, 10, 10)] => Rect.at(0, 0, 100, 100)
+  1, 1, 0, [uncut(100, 0, 800, 400), essential(95, 0, 10, 10)] => none
+}
+
+test "the largest fit is the first of all the crops that qualify" (
+  width: Small,
+  height: Small,
+  small: SmallShape,
+  sketches: Sketches,
+) {
+  marks = marks_in(width, height, sketches)
+  found = largest_fit(Rect.at(0, 0, width, height), small.shape(), marks)
+  expect found == all_crops(width, height, small.shape(), marks).first()
 }

@@ -1,7 +1,7 @@
 // Small generated inputs, and a model of the rules that works pixel by pixel.
 
 import ./rect { Rect }
-import ./rules { Mark, Protection }
+import ./rules { Mark, Protection, Shape }
 
 pub type Small = Int where 1 <= it <= 12
 
@@ -44,4 +44,30 @@ pub fn keeps_subjects_whole(crop: Rect, marks: [Mark]) -> Bool {
 
     lost == 0 or (kept == 0 and mark.protection is :uncut)
   })
+}
+
+// Lists every crop that qualifies, by trying them all. The widest come first.
+pub fn all_crops(photo_width: Int, photo_height: Int, shape: Shape, marks: [Mark]) -> List<Rect> {
+  var crops = List<Rect>()
+  for width in reverse 1..photo_width + 1 {
+    for height in 1..=photo_height {
+      if width * shape.height != height * shape.width or width < shape.min_width { continue }
+
+      for left in 0..=photo_width - width {
+        for top in 0..=photo_height - height {
+          crop = Rect.at(left, top, width, height)
+          if keeps_subjects_whole(crop, marks) { crops.push(crop) }
+        }
+      }
+    }
+  }
+
+  crops
+}
+
+pub type Term = Int where 1 <= it <= 4
+pub data SmallShape { width: Term, height: Term, min_width: Term }
+
+pub fn SmallShape.shape(self) -> Shape {
+  Shape { width: @width, height: @height, min_width: @min_width }
 }
