@@ -29,3 +29,8 @@ pub fn Rect.intersection(self, other: Rect) -> Rect {
     bottom: min(@bottom, other.bottom),
   }
 }
+
+// Moves each edge outward, or inward by a negative amount.
+pub fn Rect.grown_by(self, across: Int, down: Int) -> Rect {
+  Rect { left: @left - across, top: @top - down, right: @right + across, bottom: @bottom + down }
+}

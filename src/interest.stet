@@ -1,0 +1,102 @@
+// Maps how interesting each part of a photograph is, from its detail and its color contrast.
+
+import ./photo { Cell, Grid, Photo }
+import ./rect { Rect }
+import ./sums { SumTable }
+
+// A cell is a 512th of the photograph's longer side, so the map is alike at any resolution.
+const max_cells = 512
+
+// A cell's surroundings reach this fraction of the longer side in each direction.
+const surroundings_divisor = 4
+
+// In a typical photograph, contrast runs about twice as high as detail. This evens them out.
+const detail_weight = 2
+
+// Every pixel is worth a little, so that a blank photograph still has a best crop.
+const base_interest = 1
+
+pub type InterestMap {
+  pub readonly bounds: Rect,
+  pub readonly detail: SumTable,
+  pub readonly interest: SumTable,
+}
+
+pub fn InterestMap.new(photo: Photo) -> InterestMap {
+  require photo.is_valid()
+
+  grid = photo.to_grid(max_cells)
+  colors = grid.cells.map(cell => Color.of_cell(cell))
+  detail = measure_detail(grid, colors)
+  contrast = measure_contrast(grid, colors)
+  interest =
+    List.filled_by(colors.size, at => base_interest + detail_weight * detail[at] + contrast[at])
+
+  InterestMap {
+    bounds: photo.bounds(),
+    detail: SumTable(detail, grid.columns, grid.cell_size),
+    interest: SumTable(interest, grid.columns, grid.cell_size),
+  }
+}
+
+// A color on the three axes that the eye compares.
+type Color { light: Int, red_green: Int, yellow_blue: Int }
+
+fn Color.of_cell(cell: Cell) -> Color {
+  Color {
+    light: (cell.red + cell.green + cell.blue) / 3,
+    red_green: cell.red - cell.green,
+    yellow_blue: (cell.red + cell.green) / 2 - cell.blue,
+  }
+}
+
+// The two color axes are twice as long as the axis of light, so they count half.
+fn Color.distance(self, other: Color) -> Int {
+  hue = (@red_green - other.red_green).abs() + (@yellow_blue - other.yellow_blue).abs()
+  (@light - other.light).abs() + hue / 2
+}
+
+// Detail is the texture within a cell, plus the change of color across it. The second catches
+// outlines that are soft, or that divide two colors of the same brightness.
+fn measure_detail(grid: Grid, colors: [Color]) -> List<Int> {
+  var detail = List<Int>()
+  for row in 0..grid.rows {
+    for column in 0..grid.columns {
+      at = row * grid.columns + column
+      left = if column > 0 { at - 1 } else { at }
+      right = if column + 1 < grid.columns { at + 1 } else { at }
+      above = if row > 0 { at - grid.columns } else { at }
+      below = if row + 1 < grid.rows { at + grid.columns } else { at }
+      change = colors[left].distance(colors[right]) + colors[above].distance(colors[below])
+      detail.push(grid.cells[at].texture + change / 2)
+    }
+  }
+
+  detail
+}
+
+// Contrast is how far a cell's color is from the mean of its surroundings. So a red coat in a gray
+// street stands out, and a wide blue sky doesn't.
+fn measure_contrast(grid: Grid, colors: [Color]) -> List<Int> {
+  light = SumTable(colors.map(color => color.light), grid.columns, 1)
+  red_green = SumTable(colors.map(color => color.red_green), grid.columns, 1)
+  yellow_blue = SumTable(colors.map(color => color.yellow_blue), grid.columns, 1)
+  whole = Rect.at(0, 0, grid.columns, grid.rows)
+  reach = max(grid.columns, grid.rows).ceil_div(surroundings_divisor)
+
+  var contrast = List<Int>()
+  for row in 0..grid.rows {
+    for column in 0..grid.columns {
+      around = Rect.at(column, row, 1, 1).grown_by(reach, reach).intersection(whole)
+      mean = Color {
+        light: light.sum(around) / around.area(),
+        red_green: red_green.sum(around) / around.area(),
+        yellow_blue: yellow_blue.sum(around) / around.area(),
+      }
+
+      contrast.push(colors[row * grid.columns + column].distance(mean))
+    }
+  }
+
+  contrast
+}
