@@ -30,6 +30,16 @@ pub fn Rect.intersection(self, other: Rect) -> Rect {
   }
 }
 
+// Returns the smallest rectangle around both.
+pub fn Rect.union(self, other: Rect) -> Rect {
+  Rect {
+    left: min(@left, other.left),
+    top: min(@top, other.top),
+    right: max(@right, other.right),
+    bottom: max(@bottom, other.bottom),
+  }
+}
+
 // Moves each edge outward, or inward by a negative amount.
 pub fn Rect.grown_by(self, across: Int, down: Int) -> Rect {
   Rect { left: @left - across, top: @top - down, right: @right + across, bottom: @bottom + down }

@@ -1,0 +1,74 @@
+// Says how good a crop is. Scores only rank crops, and no rule depends on them.
+
+import ./interest { InterestMap }
+import ./rect { Rect }
+import ./rules { Mark }
+
+// Each term of a score is a share of the whole photograph's, or of the subject's, times one of
+// these weights.
+
+// Interest in the middle of a crop counts extra.
+const middle_weight = 0.5
+
+// Area has a price, so a crop leaves out surroundings that are much duller than average.
+const area_weight = 0.6
+
+// Detail along a crop's edges is something that's been sliced.
+const slice_weight = 8.0
+
+// An essential box belongs in the middle, and not pressed against an edge.
+const subject_weight = 0.2
+
+// The middle of a crop leaves out this fraction of it on each side.
+const margin_divisor = 5
+
+// Detail is sliced if it's within this fraction of the photograph's longer side from an edge.
+const slice_divisor = 128
+
+pub type Scorer { map: InterestMap, total_interest: Int, slice_reach: Int, subject: Rect? }
+
+pub fn Scorer.new(take map: InterestMap, marks: [Mark]) -> Scorer {
+  var subject: Rect? = none
+  for mark in marks {
+    if mark.protection is :essential { subject = mark.box.union(subject else mark.box) }
+  }
+
+  total_interest = map.interest.sum(map.bounds)
+  slice_reach = max(map.bounds.width(), map.bounds.height()).ceil_div(slice_divisor)
+  Scorer { map, total_interest, slice_reach, subject }
+}
+
+pub fn Scorer.score(self, crop: Rect) -> F64 {
+  require not crop.is_empty(), @map.bounds.contains(crop)
+
+  middle = crop.grown_by(-(crop.width() / margin_divisor), -(crop.height() / margin_divisor))
+  framed = match @subject {
+    some(subject) => share(subject.intersection(middle).area(), subject.area())
+    none => 0.0
+  }
+
+  share(@map.interest.sum(crop), @total_interest)
+    + middle_weight * share(@map.interest.sum(middle), @total_interest)
+    + subject_weight * framed
+    - area_weight * share(crop.area(), @map.bounds.area())
+    - slice_weight * share(@sliced_detail(crop), @total_interest)
+}
+
+// Adds up the detail on both sides of each edge. An edge of the photograph itself slices nothing.
+fn Scorer.sliced_detail(self, crop: Rect) -> Int {
+  bounds = @map.bounds
+  var detail = 0
+  for x in [crop.left, crop.right] {
+    strip = Rect { ..crop, left: x, right: x }.grown_by(@slice_reach, 0)
+    if bounds.left < x < bounds.right { detail += @map.detail.sum(strip.intersection(bounds)) }
+  }
+
+  for y in [crop.top, crop.bottom] {
+    strip = Rect { ..crop, top: y, bottom: y }.grown_by(0, @slice_reach)
+    if bounds.top < y < bounds.bottom { detail += @map.detail.sum(strip.intersection(bounds)) }
+  }
+
+  detail
+}
+
+fn share(part: Int, whole: Int) -> F64 { F64(part) / F64(whole) }
