@@ -38,7 +38,8 @@ pub fn Scorer.new(take map: InterestMap, marks: [Mark]) -> Scorer {
   Scorer { map, total_interest, slice_reach, subject }
 }
 
-pub fn Scorer.score(self, crop: Rect) -> F64 {
+// Returns a score in millionths, where higher is better. It may be negative.
+pub fn Scorer.score(self, crop: Rect) -> Int {
   require not crop.is_empty(), @map.bounds.contains(crop)
 
   middle = crop.grown_by(-(crop.width() / margin_divisor), -(crop.height() / margin_divisor))
@@ -47,11 +48,13 @@ pub fn Scorer.score(self, crop: Rect) -> F64 {
     none => 0.0
   }
 
-  share(@map.interest.sum(crop), @total_interest)
+  score = share(@map.interest.sum(crop), @total_interest)
     + middle_weight * share(@map.interest.sum(middle), @total_interest)
     + subject_weight * framed
     - area_weight * share(crop.area(), @map.bounds.area())
     - slice_weight * share(@sliced_detail(crop), @total_interest)
+
+  (score * 1e6).round().to_int() else panic("every share is of a whole that isn't 0")
 }
 
 // Adds up the detail on both sides of each edge. An edge of the photograph itself slices nothing.
