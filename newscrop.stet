@@ -1,11 +1,89 @@
-// Chooses crops for news photos.
+// Chooses crops of several shapes for a news photo, keeping the editor's marked subjects whole.
 
-pub module
+import ./src/candidates { list_candidates }
+import ./src/interest { InterestMap }
+import ./src/photo { Photo, max_side }
+import ./src/ranking { Crop, best_distinct, is_ranked }
+import ./src/rect { Rect }
+import ./src/rules { Mark, Shape, has_pixels, is_within, qualifies }
+import ./src/score { Scorer }
 
-import ./src/rect
-import ./src/rules
+// The answer for one shape. Available crops come best first, and there's at least one.
+pub type Choice = available(List<Crop>) | unavailable
 
-pub type Rect = rect.Rect
-pub type Shape = rules.Shape
-pub type Protection = rules.Protection
-pub type Mark = rules.Mark
+// Why a call was refused. A number is a position in the caller's list, from 0.
+pub type Problem = bad_photo | bad_shape(Size) | bad_mark(Size) | bad_count
+
+// Returns a choice for each shape, in order, with up to `count` crops.
+export fn choose_crops(image: Photo, shapes: [Shape], marks: [Mark], count: Int) -> List<Choice>
+    fails Problem {
+  spec whole = Rect { left: 0, top: 0, right: image.width, bottom: image.height }
+
+  claim succeeds == is_well_formed(image, shapes, marks, count)
+  claim if succeeds {
+    result.size == shapes.size
+      and every i in 0..shapes.size { is_right(result[i], whole, shapes[i], marks, count) }
+  }
+
+  check_request(image, shapes, marks, count)
+  scorer = Scorer(InterestMap(image), marks)
+  shapes.map(shape => choose_for_shape(scorer, image.bounds(), shape, marks, count))
+}
+
+spec fn is_right(choice: Choice, whole: Rect, shape: Shape, marks: [Mark], count: Int) -> Bool {
+  match choice {
+    :available(crops) => {
+      1 <= crops.size <= count
+        and is_ranked(crops)
+        and every crop in crops { qualifies(crop.area, whole, shape, marks) }
+    }
+    :unavailable => every area: Rect { not qualifies(area, whole, shape, marks) }
+  }
+}
+
+fn choose_for_shape(
+  scorer: Scorer,
+  whole: Rect,
+  shape: Shape,
+  marks: [Mark],
+  count: Int,
+) -> Choice {
+  proved require has_pixels(whole), shape.width > 0, shape.height > 0, count > 0
+  proved require every mark in marks { has_pixels(mark.box) }
+  claim is_right(result, whole, shape, marks, count)
+
+  candidates = list_candidates(whole, shape, marks)
+  if candidates.is_empty() { return :unavailable }
+
+  scored = candidates.map(area => Crop { area, score: scorer.score(area) })
+  :available(best_distinct(scored, whole, count))
+}
+
+spec fn is_well_formed(image: Photo, shapes: [Shape], marks: [Mark], count: Int) -> Bool {
+  whole = Rect { left: 0, top: 0, right: image.width, bottom: image.height }
+  0 < image.width < 1 << 31
+    and 0 < image.height < 1 << 31
+    and image.stride >= 4 * image.width
+    and image.pixels.size >= (image.height - 1) * image.stride + 4 * image.width
+    and (every shape in shapes {
+      0 < shape.width < 1 << 31 and 0 < shape.height < 1 << 31 and shape.min_width >= 0
+    })
+    and (every mark in marks { has_pixels(mark.box) and is_within(mark.box, whole) })
+    and count > 0
+}
+
+fn check_request(image: Photo, shapes: [Shape], marks: [Mark], count: Int) fails Problem {
+  claim succeeds == is_well_formed(image, shapes, marks, count)
+
+  if not image.is_valid() { fail :bad_photo }
+  for at, shape in shapes {
+    has_ratio = 1 <= shape.width <= max_side and 1 <= shape.height <= max_side
+    if not has_ratio or shape.min_width < 0 { fail :bad_shape(at) }
+  }
+
+  for at, mark in marks {
+    if mark.box.is_empty() or not image.bounds().contains(mark.box) { fail :bad_mark(at) }
+  }
+
+  if count < 1 { fail :bad_count }
+}

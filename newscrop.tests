@@ -1,0 +1,103 @@
+import random
+import ./src/canvas { Canvas, red }
+import ./src/samples { Sketches, Small, SmallShape, Term, all_crops, essential, marks_in, uncut }
+
+const banner = Shape { width: 3, height: 1 }
+const square = Shape { width: 1, height: 1 }
+const strip = Shape { width: 1, height: 3 }
+
+fn areas(choice: Choice) -> List<Rect> {
+  match choice {
+    :available(crops) => crops.map(crop => crop.area)
+    :unavailable => []
+  }
+}
+
+fn best(canvas: Canvas, shape: Shape, marks: [Mark] = []) -> Rect {
+  areas(choose_crops(canvas.photo(), [shape], marks, 1)[0])[0]
+}
+
+test "a blank photograph gets its largest crops, centered" {
+  expect best(Canvas(60, 30), banner) == Rect.at(0, 5, 60, 20)
+  expect best(Canvas(60, 30), square) == Rect.at(15, 0, 30, 30)
+  expect best(Canvas(60, 30), strip) == Rect.at(25, 0, 10, 30)
+}
+
+test "each shape finds an unmarked subject, whether it stands out by color or by detail" {
+  subject = Rect.at(each(5, 48), each(3, 20), 5, 5)
+  var canvas = Canvas(60, 30)
+  if each(true, false) { canvas.fill(subject, red) } else { canvas.check(subject) }
+  for choice in choose_crops(canvas.photo(), [banner, square, strip], [], 1) {
+    expect areas(choice)[0].contains(subject)
+  }
+}
+
+test "an essential box outranks anything in the picture" {
+  var canvas = Canvas(60, 30)
+  canvas.fill(Rect.at(5, 10, 8, 8), red)
+  expect best(canvas, square, [essential(55, 0, 5, 5)]).contains(Rect.at(55, 0, 5, 5))
+}
+
+test "a subject that's too wide is left out if it mustn't be cut" {
+  subject = Rect.at(5, 10, 35, 8)
+  var canvas = Canvas(60, 30)
+  canvas.check(subject)
+  expect not best(canvas, square).intersection(subject).is_empty()
+  expect best(canvas, square, [uncut(5, 10, 35, 8)]).intersection(subject).is_empty()
+}
+
+test "a shape that's unavailable doesn't affect the others" {
+  choices =
+    choose_crops(Canvas(60, 30).photo(), [strip, banner, square], [essential(10, 10, 31, 5)], 2)
+  expect choices.map(choice => choice is :unavailable) == [true, false, true]
+}
+
+test "a bad request is refused, and says which part is bad" {
+  canvas = Canvas(6, 4)
+  image = canvas.photo()
+  expect choose_crops(image, [], [], 1) == []
+  expect choose_crops(Photo { ..image, height: 5 }, [square], [], 1) fails :bad_photo
+  expect choose_crops(image, [square], [], 0) fails :bad_count
+
+  shape = each(
+    Shape { ..square, width: 0 },
+    Shape { ..square, height: 1 << 31 },
+    Shape { ..square, min_width: -1 },
+  )
+  expect choose_crops(image, [square, shape], [], 1) fails :bad_shape(1)
+
+  mark = each(uncut(1, 1, 0, 1), uncut(3, 3, -2, -2), essential(5, 0, 2, 2), uncut(0, -1, 2, 2))
+  expect choose_crops(image, [square], [uncut(0, 0, 6, 4), mark], 1) fails :bad_mark(1)
+}
+
+test "extreme numbers get an answer" {
+  canvas = Canvas(each(1, 1100), each(1, 2))
+  shapes = [
+    Shape { width: max_side, height: max_side },
+    Shape { width: max_side, height: 1 },
+    Shape { width: 1, height: max_side },
+    Shape { ..square, min_width: Int.max_value() },
+  ]
+
+  choices = choose_crops(canvas.photo(), shapes, [], Int.max_value())
+  expect choices.map(choice => choice is :available(_)) == [true, false, false, false]
+}
+
+test "on any small photograph, the crops are among those that a pixel-by-pixel search allows" (
+  width: Small,
+  height: Small,
+  small: SmallShape,
+  sketches: Sketches,
+  count: Term,
+  seed: u64,
+) {
+  var rng = random.new(seed)
+  pixels = List.filled_by(4 * width * height, _ => u8(rng.below(256)))
+  image = Photo { pixels, width, height, stride: 4 * width }
+  marks = marks_in(width, height, sketches)
+  allowed = all_crops(width, height, small.shape(), marks)
+
+  choice = choose_crops(image, [small.shape()], marks, count)[0]
+  expect (choice is :unavailable) == allowed.is_empty()
+  expect areas(choice).all(area => allowed.has(area))
+}
