@@ -10,8 +10,9 @@ const max_cells = 512
 // A cell's surroundings reach this fraction of the longer side in each direction.
 const surroundings_divisor = 4
 
-// In a typical photograph, contrast runs about twice as high as detail. This evens them out.
+// These balance detail against contrast. They were set by eye.
 const detail_weight = 2
+const contrast_divisor = 100
 
 // Every pixel is worth a little, so that a blank photograph still has a best crop.
 const base_interest = 1
@@ -94,7 +95,10 @@ fn measure_contrast(grid: Grid, colors: [Color]) -> List<Int> {
         yellow_blue: yellow_blue.sum(around) / around.area(),
       }
 
-      contrast.push(colors[row * grid.columns + column].distance(mean))
+      // A subject tints the mean for all the cells around it. Squaring keeps that faint, wide halo
+      // from adding up to as much as the subject.
+      distance = colors[row * grid.columns + column].distance(mean)
+      contrast.push(distance * distance / contrast_divisor)
     }
   }
 

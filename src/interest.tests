@@ -39,3 +39,11 @@ test "texture that's finer than a cell counts as detail" {
   expect map.interest.sum(patch) > 200 * patch.area()
   expect map.detail.sum(far_away) == 0
 }
+
+test "a subject doesn't make its blank surroundings interesting" {
+  var canvas = Canvas(60, 30)
+  canvas.fill(patch, red)
+  map = InterestMap(canvas.photo())
+  beside = Rect.at(20, 10, 8, 8)
+  expect map.interest.sum(beside) <= 2 * beside.area()
+}
