@@ -19,8 +19,9 @@ const slice_weight = 8.0
 // An essential box belongs in the middle, and not pressed against an edge.
 const subject_weight = 0.2
 
-// The middle of a crop leaves out this fraction of it on each side.
-const margin_divisor = 5
+// The middle of a crop is measured by nested frames, which leave out this many eighths of it on
+// each side.
+const frame_margins = [1, 2, 3]
 
 // Detail is sliced if it's within this fraction of the photograph's longer side from an edge.
 const slice_divisor = 128
@@ -42,19 +43,26 @@ pub fn Scorer.new(take map: InterestMap, marks: [Mark]) -> Scorer {
 pub fn Scorer.score(self, crop: Rect) -> Int {
   require not crop.is_empty(), @map.bounds.contains(crop)
 
-  middle = crop.grown_by(-(crop.width() / margin_divisor), -(crop.height() / margin_divisor))
-  framed = match @subject {
-    some(subject) => share(subject.intersection(middle).area(), subject.area())
-    none => 0.0
-  }
-
   score = share(@map.interest.sum(crop), @total_interest)
-    + middle_weight * share(@map.interest.sum(middle), @total_interest)
-    + subject_weight * framed
+    + @framing(crop)
     - area_weight * share(crop.area(), @map.bounds.area())
     - slice_weight * share(@sliced_detail(crop), @total_interest)
 
   (score * 1e6).round().to_int() else panic("every share is of a whole that isn't 0")
+}
+
+// Rewards the interest and the essential boxes once for each inner frame that holds them.
+fn Scorer.framing(self, crop: Rect) -> F64 {
+  var total = 0.0
+  for eighths in frame_margins {
+    frame = crop.grown_by(-(crop.width() * eighths / 8), -(crop.height() * eighths / 8))
+    total += middle_weight * share(@map.interest.sum(frame), @total_interest)
+    if @subject is some(subject) {
+      total += subject_weight * share(subject.intersection(frame).area(), subject.area())
+    }
+  }
+
+  total / F64(frame_margins.size)
 }
 
 // Adds up the detail on both sides of each edge. An edge of the photograph itself slices nothing.

@@ -9,7 +9,8 @@ test "a subject scores best in the middle, then near an edge, and worst when it'
   var canvas = Canvas(100, 40)
   canvas.fill(Rect.at(46, 16, 8, 8), red)
   scorer = scorer_of(canvas)
-  expect scorer.score(Rect.at(30, 0, 40, 40)) > scorer.score(Rect.at(43, 0, 40, 40))
+  expect scorer.score(Rect.at(30, 0, 40, 40)) > scorer.score(Rect.at(35, 0, 40, 40))
+  expect scorer.score(Rect.at(35, 0, 40, 40)) > scorer.score(Rect.at(43, 0, 40, 40))
   expect scorer.score(Rect.at(43, 0, 40, 40)) > scorer.score(Rect.at(60, 0, 40, 40))
 }
 
