@@ -1,0 +1,3 @@
+module newscrop
+
+go 1.22

@@ -1,0 +1,134 @@
+package newscrop
+
+// #cgo LDFLAGS: ${SRCDIR}/lib/libnewscrop.a
+// #include <stdlib.h>
+// #include "lib/newscrop.h"
+import "C"
+
+import (
+	_ "embed"
+	"fmt"
+	"image"
+	"runtime"
+	"unsafe"
+)
+
+// Go's build cache ignores an archive in LDFLAGS, so it's embedded to make a new one count as a
+// change. The linker drops this copy.
+//
+//go:embed lib/libnewscrop.a
+var _ string
+
+func callLibrary(photo *image.RGBA, request Request) ([]Choice, error) {
+	// The reason that a call stopped is kept by its thread.
+	runtime.LockOSThread()
+	defer runtime.UnlockOSThread()
+
+	// The library points into its heap, so that can't be Go's memory. Freeing it frees the result.
+	heap := (*C.newscrop_Heap)(C.calloc(1, C.sizeof_newscrop_Heap))
+	if heap == nil {
+		return nil, fmt.Errorf("newscrop: out of memory")
+	}
+	defer C.free(unsafe.Pointer(heap))
+	defer C.newscrop_free_heap(heap)
+
+	// The pixels are reached through a pointer in a Go struct, which cgo only allows if it's pinned.
+	var pinner runtime.Pinner
+	defer pinner.Unpin()
+	pixels := unsafe.SliceData(photo.Pix)
+	pinner.Pin(pixels)
+
+	origin := photo.Rect.Min
+	cPhoto := C.newscrop_Photo{
+		pixels: C.newscrop_Bytes{data: (*C.uint8_t)(pixels), size: C.size_t(len(photo.Pix))},
+		width:  C.int64_t(photo.Rect.Dx()),
+		height: C.int64_t(photo.Rect.Dy()),
+		stride: C.int64_t(photo.Stride),
+	}
+
+	var result C.newscrop_ChoiceListOrProblem
+	status := C.newscrop_try_choose_crops(
+		heap, &cPhoto, toShapes(request.Shapes), toMarks(request, origin), C.int64_t(request.Count), &result)
+	if status != C.newscrop_RETURNED {
+		return nil, fmt.Errorf("newscrop: the library stopped: %s", C.GoString(C.newscrop_stopped()))
+	}
+	if result.kind == C.newscrop_ChoiceListOrProblem_failed {
+		return nil, fromProblem((*C.newscrop_Problem)(unsafe.Pointer(&result.anon0)), request)
+	}
+
+	list := (*C.newscrop_ChoiceList)(unsafe.Pointer(&result.anon0))
+	choices := make([]Choice, list.size)
+	for i, choice := range unsafe.Slice(list.data, list.size) {
+		choices[i] = Choice{Shape: request.Shapes[i], Crops: fromChoice(&choice, origin)}
+	}
+	return choices, nil
+}
+
+func toShapes(shapes []Shape) C.newscrop_ShapeSlice {
+	list := make([]C.newscrop_Shape, len(shapes))
+	for i, shape := range shapes {
+		list[i] = C.newscrop_Shape{
+			width:     C.int64_t(shape.Width),
+			height:    C.int64_t(shape.Height),
+			min_width: C.int64_t(shape.MinWidth),
+		}
+	}
+	return C.newscrop_ShapeSlice{data: unsafe.SliceData(list), size: C.size_t(len(list))}
+}
+
+// The essential boxes come first, which fromProblem relies on.
+func toMarks(request Request, origin image.Point) C.newscrop_MarkSlice {
+	var list []C.newscrop_Mark
+	for _, box := range request.Essential {
+		list = append(list, toMark(box.Sub(origin), C.newscrop_Protection_essential))
+	}
+	for _, box := range request.Uncut {
+		list = append(list, toMark(box.Sub(origin), C.newscrop_Protection_uncut))
+	}
+	return C.newscrop_MarkSlice{data: unsafe.SliceData(list), size: C.size_t(len(list))}
+}
+
+func toMark(box image.Rectangle, protection C.newscrop_Protection) C.newscrop_Mark {
+	return C.newscrop_Mark{
+		box: C.newscrop_Rect{
+			left:   C.int64_t(box.Min.X),
+			top:    C.int64_t(box.Min.Y),
+			right:  C.int64_t(box.Max.X),
+			bottom: C.int64_t(box.Max.Y),
+		},
+		protection: protection,
+	}
+}
+
+func fromChoice(choice *C.newscrop_Choice, origin image.Point) []Crop {
+	if choice.kind == C.newscrop_Choice_unavailable {
+		return nil
+	}
+
+	list := (*C.newscrop_CropList)(unsafe.Pointer(&choice.anon0))
+	crops := make([]Crop, list.size)
+	for i, crop := range unsafe.Slice(list.data, list.size) {
+		area := image.Rect(int(crop.area.left), int(crop.area.top), int(crop.area.right), int(crop.area.bottom))
+		crops[i] = Crop{Area: area.Add(origin), Score: int(crop.score)}
+	}
+	return crops
+}
+
+func fromProblem(problem *C.newscrop_Problem, request Request) error {
+	index := func() int { return int(*(*C.int64_t)(unsafe.Pointer(&problem.anon0))) }
+
+	switch problem.kind {
+	case C.newscrop_Problem_bad_photo:
+		return ErrPhoto
+	case C.newscrop_Problem_bad_shape:
+		return fmt.Errorf("%w: %+v", ErrShape, request.Shapes[index()])
+	case C.newscrop_Problem_bad_mark:
+		if index() < len(request.Essential) {
+			return fmt.Errorf("%w: essential box %v", ErrBox, request.Essential[index()])
+		}
+		return fmt.Errorf("%w: uncut box %v", ErrBox, request.Uncut[index()-len(request.Essential)])
+	case C.newscrop_Problem_bad_count:
+		return ErrCount
+	}
+	panic("newscrop: the library reported a problem that this package doesn't know")
+}

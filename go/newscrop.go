@@ -1,0 +1,70 @@
+// Package newscrop chooses crops of several shapes for a news photo, and keeps the subjects that an
+// editor has marked whole.
+package newscrop
+
+import (
+	"errors"
+	"image"
+	"image/draw"
+)
+
+// A Shape gives the proportions of a crop, such as 16 by 9 or 1920 by 1080.
+type Shape struct {
+	Width, Height int
+
+	// MinWidth is the least width of a crop, in pixels. With 0, any size will do.
+	MinWidth int
+}
+
+// A Request says which crops are wanted. Its boxes are in the photograph's own coordinates, and
+// must lie within its bounds.
+type Request struct {
+	Shapes []Shape
+
+	// Essential boxes are wholly in every crop.
+	Essential []image.Rectangle
+
+	// Uncut boxes are each wholly in a crop or wholly out of it.
+	Uncut []image.Rectangle
+
+	// Count is the most crops to return for each shape. It must be at least 1.
+	Count int
+}
+
+// A Crop is a part of the photograph, ready to pass to SubImage.
+type Crop struct {
+	Area image.Rectangle
+
+	// Score is higher for a better crop. It may be negative, and only compares crops of one call.
+	Score int
+}
+
+// A Choice is the answer for one shape. Its crops come best first.
+type Choice struct {
+	Shape Shape
+	Crops []Crop
+}
+
+// Available reports whether any crop of the shape keeps the rules.
+func (c Choice) Available() bool { return len(c.Crops) > 0 }
+
+// Choose wraps one of these when it refuses a request.
+var (
+	ErrPhoto = errors.New("newscrop: the photograph is empty, or its pixels don't match its size")
+	ErrShape = errors.New("newscrop: a shape needs sides from 1 to 2147483647, and a least width that isn't negative")
+	ErrBox   = errors.New("newscrop: a box is empty, or isn't inside the photograph")
+	ErrCount = errors.New("newscrop: the count of crops must be at least 1")
+)
+
+// Choose returns a choice for each of the request's shapes, in order. A shape that's unavailable
+// isn't an error. Any number of goroutines may call it at once.
+//
+// An *image.RGBA is read in place, and any other kind of image is first copied into one.
+func Choose(photo image.Image, request Request) ([]Choice, error) {
+	rgba, ok := photo.(*image.RGBA)
+	if !ok {
+		rgba = image.NewRGBA(photo.Bounds())
+		draw.Draw(rgba, rgba.Rect, photo, rgba.Rect.Min, draw.Src)
+	}
+	return callLibrary(rgba, request)
+}

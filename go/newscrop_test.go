@@ -1,0 +1,153 @@
+package newscrop
+
+import (
+	"errors"
+	"image"
+	"image/color"
+	"image/draw"
+	"math/rand"
+	"reflect"
+	"strings"
+	"sync"
+	"testing"
+)
+
+var deskShapes = []Shape{{Width: 16, Height: 9}, {Width: 1, Height: 1}, {Width: 1, Height: 3}}
+
+func paint(photo draw.Image, area image.Rectangle, paint color.Color) {
+	draw.Draw(photo, area, image.NewUniform(paint), image.Point{}, draw.Src)
+}
+
+func noisyPhoto(rng *rand.Rand, bounds image.Rectangle) *image.RGBA {
+	photo := image.NewRGBA(bounds)
+	rng.Read(photo.Pix)
+	return photo
+}
+
+func randomBoxes(rng *rand.Rand, bounds image.Rectangle, count, maxSide int) []image.Rectangle {
+	boxes := make([]image.Rectangle, count)
+	for i := range boxes {
+		corner := bounds.Min.Add(image.Pt(rng.Intn(bounds.Dx()), rng.Intn(bounds.Dy())))
+		boxes[i] = image.Rect(0, 0, 1+rng.Intn(maxSide), 1+rng.Intn(maxSide)).Add(corner).Intersect(bounds)
+	}
+	return boxes
+}
+
+// mustChoose also checks every crop against SPEC.md's rules, with Go's own geometry.
+func mustChoose(t testing.TB, photo image.Image, request Request) []Choice {
+	t.Helper()
+	choices, err := Choose(photo, request)
+	if err != nil || len(choices) != len(request.Shapes) {
+		t.Fatalf("got %d choices for %d shapes, and error %v", len(choices), len(request.Shapes), err)
+	}
+	for i, choice := range choices {
+		shape := request.Shapes[i]
+		if choice.Shape != shape || len(choice.Crops) > request.Count {
+			t.Errorf("asked for %d of %v, and got %v", request.Count, shape, choice)
+		}
+		for _, crop := range choice.Crops {
+			area := crop.Area
+			if area.Empty() || !area.In(photo.Bounds()) {
+				t.Errorf("%v isn't a part of the photograph", area)
+			}
+			if area.Dx()*shape.Height != area.Dy()*shape.Width || area.Dx() < shape.MinWidth {
+				t.Errorf("%v isn't of shape %v", area, shape)
+			}
+			for _, box := range request.Essential {
+				if !box.In(area) {
+					t.Errorf("%v loses essential box %v", area, box)
+				}
+			}
+			for _, box := range request.Uncut {
+				if box.Overlaps(area) && !box.In(area) {
+					t.Errorf("%v cuts box %v", area, box)
+				}
+			}
+		}
+	}
+	return choices
+}
+
+func TestRulesHoldOnRandomRequests(t *testing.T) {
+	rng := rand.New(rand.NewSource(1))
+	seen := map[bool]int{}
+	for range 100 {
+		bounds := image.Rect(0, 0, 1+rng.Intn(900), 1+rng.Intn(900)).Add(image.Pt(rng.Intn(99)-50, rng.Intn(99)-50))
+		request := Request{
+			Shapes:    append([]Shape{{1 + rng.Intn(20), 1 + rng.Intn(20), rng.Intn(300)}}, deskShapes...),
+			Essential: randomBoxes(rng, bounds, rng.Intn(3), 100),
+			Uncut:     randomBoxes(rng, bounds, rng.Intn(10), 200),
+			Count:     1 + rng.Intn(5),
+		}
+		for _, choice := range mustChoose(t, noisyPhoto(rng, bounds), request) {
+			seen[choice.Available()]++
+		}
+	}
+	if seen[true] < 100 || seen[false] < 50 {
+		t.Errorf("the requests were too one-sided to show much: %v", seen)
+	}
+}
+
+func TestEachKindOfImageIsReadInItsOwnCoordinates(t *testing.T) {
+	bounds, subject := image.Rect(100, 50, 400, 150), image.Rect(290, 90, 310, 110)
+	for _, photo := range []draw.Image{
+		image.NewRGBA(bounds),
+		image.NewNRGBA(bounds),
+		image.NewGray(bounds),
+		noisyPhoto(rand.New(rand.NewSource(1)), image.Rect(0, 0, 500, 150)).SubImage(bounds).(draw.Image),
+	} {
+		paint(photo, bounds, color.Black)
+		paint(photo, subject, color.White)
+		choices := mustChoose(t, photo, Request{Shapes: []Shape{{Width: 1, Height: 1, MinWidth: 100}}, Count: 1})
+		if got, want := choices[0].Crops[0].Area, image.Rect(250, 50, 350, 150); got != want {
+			t.Errorf("%T: got %v, want %v", photo, got, want)
+		}
+	}
+}
+
+func TestBadRequestsAreRefused(t *testing.T) {
+	photo := image.NewRGBA(image.Rect(10, 10, 50, 50))
+	short := &image.RGBA{Pix: photo.Pix[1:], Stride: photo.Stride, Rect: photo.Rect}
+	good, outside := []image.Rectangle{photo.Rect}, []image.Rectangle{photo.Rect, image.Rect(9, 10, 20, 20)}
+	for _, c := range []struct {
+		photo   image.Image
+		request Request
+		want    error
+		detail  string
+	}{
+		{&image.RGBA{}, Request{Count: 1}, ErrPhoto, ""},
+		{short, Request{Count: 1}, ErrPhoto, ""},
+		{photo, Request{Shapes: deskShapes}, ErrCount, ""},
+		{photo, Request{Shapes: []Shape{{1, 1, 0}, {7, 0, 0}}, Count: 1}, ErrShape, "Width:7"},
+		{photo, Request{Essential: outside, Uncut: good, Count: 1}, ErrBox, "essential box (9,10)-(20,20)"},
+		{photo, Request{Essential: good, Uncut: outside, Count: 1}, ErrBox, "uncut box (9,10)-(20,20)"},
+	} {
+		if _, err := Choose(c.photo, c.request); !errors.Is(err, c.want) || !strings.Contains(err.Error(), c.detail) {
+			t.Errorf("%+v: got %v, want %v with %q", c.request, err, c.want, c.detail)
+		}
+	}
+	mustChoose(t, photo, Request{Count: 1})
+}
+
+func TestGoroutinesCanShareAPhoto(t *testing.T) {
+	rng := rand.New(rand.NewSource(2))
+	photo := noisyPhoto(rng, image.Rect(0, 0, 600, 400))
+	start := make(chan struct{})
+	var group sync.WaitGroup
+	for range 16 {
+		request := Request{Shapes: deskShapes, Uncut: randomBoxes(rng, photo.Rect, 5, 100), Count: 3}
+		want := mustChoose(t, photo, request)
+		group.Add(1)
+		go func() {
+			defer group.Done()
+			<-start
+			for range 4 {
+				if got, err := Choose(photo, request); err != nil || !reflect.DeepEqual(got, want) {
+					t.Errorf("got %v and error %v, want %v", got, err, want)
+				}
+			}
+		}()
+	}
+	close(start)
+	group.Wait()
+}
