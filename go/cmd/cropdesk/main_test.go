@@ -1,0 +1,86 @@
+package main
+
+import (
+	"image"
+	"image/color"
+	"image/draw"
+	"image/jpeg"
+	"os"
+	"path/filepath"
+	"strings"
+	"testing"
+)
+
+// writePhoto saves a black JPEG of 300 by 120 pixels, with a white patch at 208,48,16,16.
+func writePhoto(t *testing.T) string {
+	photo := image.NewRGBA(image.Rect(0, 0, 300, 120))
+	draw.Draw(photo, image.Rect(208, 48, 224, 64), image.White, image.Point{}, draw.Src)
+	file, err := os.Create(filepath.Join(t.TempDir(), "photo.jpg"))
+	if err != nil {
+		t.Fatal(err)
+	}
+	defer file.Close()
+	if err := jpeg.Encode(file, photo, nil); err != nil {
+		t.Fatal(err)
+	}
+	return file.Name()
+}
+
+func cropdesk(args ...string) (status int, stdout, stderr string) {
+	var out, errs strings.Builder
+	status = run(args, &out, &errs)
+	return status, out.String(), errs.String()
+}
+
+func TestPrintsAndSavesCrops(t *testing.T) {
+	folder := filepath.Join(t.TempDir(), "crops")
+
+	// The essential boxes leave one square, and no strip.
+	status, stdout, stderr := cropdesk("-shape", "1:3", "-shape", "1:1",
+		"-essential", "150,0,10,10", "-essential", "260,90,10,10", "-out", folder, writePhoto(t))
+	lines, _, _ := strings.Cut(stdout, " score ")
+	if status != 0 || lines != "1:3 unavailable\n1:1 #1 150,0,120,120" || strings.Count(stdout, "\n") != 2 {
+		t.Fatalf("got status %d, %q and %q", status, stdout, stderr)
+	}
+
+	crop, err := load(filepath.Join(folder, "1x1-1.png"))
+	if err != nil {
+		t.Fatal(err)
+	}
+	patch := color.GrayModel.Convert(crop.At(216-150, 56)).(color.Gray)
+	if crop.Bounds() != image.Rect(0, 0, 120, 120) || patch.Y < 250 {
+		t.Errorf("the saved crop is %v, with %v where the patch should be", crop.Bounds(), patch)
+	}
+}
+
+func TestOptions(t *testing.T) {
+	photo := writePhoto(t)
+	for _, c := range []struct {
+		options string
+		status  int
+		want    string
+	}{
+		{"-min-width 301", 0, "3:1 unavailable\n1:1 unavailable\n1:3 unavailable\n"},
+		{"-shape 1:1 -count 4", 0, "1:1 #4 "},
+		{"-shape 1:1 -uncut 0,0,299,120", 0, "1:1 #1 299,"},
+		{"-uncut 270,0,30,121", 1, "uncut box (270,0)-(300,121)"},
+		{"-shape 0:1", 1, "a shape needs"},
+		{"-count 0", 1, "at least 1"},
+		{"-shape 16x9", 2, "expected 2 numbers"},
+		{"-essential 5,5,-2,2", 2, "isn't a whole number"},
+		{"another.jpg", 2, "Usage:"},
+	} {
+		status, stdout, stderr := cropdesk(append(strings.Fields(c.options), photo)...)
+		if status != c.status || !strings.Contains(stdout+stderr, c.want) {
+			t.Errorf("%s: got status %d, %q and %q", c.options, status, stdout, stderr)
+		}
+	}
+}
+
+func TestAFileThatIsNotAPhoto(t *testing.T) {
+	for _, path := range []string{"main.go", "missing.jpg"} {
+		if status, _, stderr := cropdesk(path); status != 1 || !strings.Contains(stderr, path) {
+			t.Errorf("%s: got status %d and %q", path, status, stderr)
+		}
+	}
+}
