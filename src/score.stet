@@ -14,7 +14,10 @@ const middle_weight = 0.5
 const area_weight = 0.6
 
 // Detail along a crop's edges is something that's been sliced.
-const slice_weight = 8.0
+const slice_weight = 16.0
+
+// Slicing with the top edge costs this many times more, since that's the one that takes off heads.
+const top_edge_factor = 3
 
 // An essential box belongs in the middle, and not pressed against an edge.
 const subject_weight = 0.2
@@ -74,9 +77,11 @@ fn Scorer.sliced_detail(self, crop: Rect) -> Int {
     if bounds.left < x < bounds.right { detail += @map.detail.sum(strip.intersection(bounds)) }
   }
 
-  for y in [crop.top, crop.bottom] {
+  for (y, factor) in [(crop.top, top_edge_factor), (crop.bottom, 1)] {
     strip = Rect { ..crop, top: y, bottom: y }.grown_by(0, @slice_reach)
-    if bounds.top < y < bounds.bottom { detail += @map.detail.sum(strip.intersection(bounds)) }
+    if bounds.top < y < bounds.bottom {
+      detail += factor * @map.detail.sum(strip.intersection(bounds))
+    }
   }
 
   detail

@@ -48,3 +48,10 @@ test "an essential box is drawn to the middle, and an uncut one isn't" {
   with_uncut = scorer_of(Canvas(100, 40), [uncut(46, 16, 8, 8)])
   expect with_uncut.score(centered) == with_uncut.score(aside)
 }
+
+test "slicing with the top edge is worse than with the bottom one" {
+  var canvas = Canvas(60, 60)
+  canvas.check(Rect.at(26, 26, 8, 8))
+  scorer = scorer_of(canvas)
+  expect scorer.score(Rect.at(20, 30, 20, 20)) < scorer.score(Rect.at(20, 10, 20, 20))
+}
