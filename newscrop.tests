@@ -101,3 +101,10 @@ test "on any small photograph, the crops are among those that a pixel-by-pixel s
   expect (choice is :unavailable) == allowed.is_empty()
   expect areas(choice).all(area => allowed.has(area))
 }
+
+test "a subject on an evenly busy background isn't given up for the photograph's free edge" {
+  var canvas = Canvas(120, 40)
+  canvas.check(Rect.at(0, 0, 120, 40))
+  canvas.fill(Rect.at(56, 16, 8, 8), red)
+  expect best(canvas, square).contains(Rect.at(56, 16, 8, 8))
+}

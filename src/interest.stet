@@ -17,6 +17,8 @@ const contrast_divisor = 100
 // Every pixel is worth a little, so that a blank photograph still has a best crop.
 const base_interest = 1
 
+// `detail` is only what rises above the photograph's average, since cutting through an even texture
+// such as grass does no harm.
 pub type InterestMap {
   pub readonly bounds: Rect,
   pub readonly detail: SumTable,
@@ -33,9 +35,12 @@ pub fn InterestMap.new(photo: Photo) -> InterestMap {
   interest =
     List.filled_by(colors.size, at => base_interest + detail_weight * detail[at] + contrast[at])
 
+  average_detail = detail.sum() / detail.size
+  notable_detail = detail.map(amount => max(amount - average_detail, 0))
+
   InterestMap {
     bounds: photo.bounds(),
-    detail: SumTable(detail, grid.columns, grid.cell_size),
+    detail: SumTable(notable_detail, grid.columns, grid.cell_size),
     interest: SumTable(interest, grid.columns, grid.cell_size),
   }
 }
@@ -51,10 +56,9 @@ fn Color.of_cell(cell: Cell) -> Color {
   }
 }
 
-// The two color axes are twice as long as the axis of light, so they count half.
 fn Color.distance(self, other: Color) -> Int {
   hue = (@red_green - other.red_green).abs() + (@yellow_blue - other.yellow_blue).abs()
-  (@light - other.light).abs() + hue / 2
+  ((@light - other.light).abs() + hue) / 2
 }
 
 // Detail is the texture within a cell, plus the change of color across it. The second catches

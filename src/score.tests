@@ -27,7 +27,7 @@ test "slicing through detail is worse than leaving it out" {
 
 test "the photograph's own edges slice nothing" {
   var canvas = Canvas(60, 30)
-  canvas.check(Rect.at(0, 0, 60, 30))
+  for corner in [Rect.at(0, 0, 8, 8), Rect.at(52, 22, 8, 8)] { canvas.check(corner) }
   expect scorer_of(canvas).sliced_detail(Rect.at(0, 0, 60, 30)) == 0
 }
 
