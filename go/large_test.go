@@ -1,0 +1,73 @@
+package newscrop
+
+import (
+	"image"
+	"image/color"
+	"math/rand"
+	"testing"
+)
+
+func TestAHundredMegapixels(t *testing.T) {
+	photo := image.NewRGBA(image.Rect(0, 0, 12000, 8400))
+	subject := image.Rect(10000, 1000, 10800, 2000)
+	paint(photo, subject, color.RGBA{R: 255, A: 255})
+	for _, choice := range mustChoose(t, photo, Request{Shapes: deskShapes, Count: 3}) {
+		if len(choice.Crops) != 3 || !subject.In(choice.Crops[0].Area) {
+			t.Errorf("%v should have three crops, and start with the subject", choice)
+		}
+	}
+}
+
+func TestVeryThinPhotos(t *testing.T) {
+	rng := rand.New(rand.NewSource(3))
+	for _, bounds := range []image.Rectangle{image.Rect(0, 0, 3_000_000, 1), image.Rect(0, 0, 1, 3_000_000)} {
+		choices := mustChoose(t, noisyPhoto(rng, bounds), Request{Shapes: deskShapes, Count: 1000})
+		if choices[0].Available() || !choices[1].Available() {
+			t.Errorf("%v should have a square and no banner", bounds)
+		}
+	}
+}
+
+// crowd covers a photograph with boxes that overlap their neighbors, so that any crop short of the
+// whole cuts one. It's the slowest kind of request, as every size has to be ruled out.
+func crowd(bounds image.Rectangle, columns, rows int) []image.Rectangle {
+	rng := rand.New(rand.NewSource(4))
+	width, height := bounds.Dx()/columns, bounds.Dy()/rows
+	var boxes []image.Rectangle
+	for i := range columns * rows {
+		box := image.Rect(0, 0, width, height).Add(image.Pt(i%columns*width, i/columns*height))
+		boxes = append(boxes, box.Inset(-1-rng.Intn(width/4)).Intersect(bounds))
+	}
+	return boxes
+}
+
+func TestACrowdThatCannotBeCut(t *testing.T) {
+	photo := image.NewRGBA(image.Rect(0, 0, 6000, 4000))
+	shapes := append([]Shape{{Width: 3, Height: 2}}, deskShapes...)
+	choices := mustChoose(t, photo, Request{Shapes: shapes, Uncut: crowd(photo.Rect, 20, 10), Count: 3})
+	for i, choice := range choices {
+		if choice.Available() != (i == 0) {
+			t.Errorf("only the whole photograph should be available, but got %v", choice)
+		}
+	}
+}
+
+func BenchmarkChoose24Megapixels(b *testing.B) {
+	rng := rand.New(rand.NewSource(5))
+	photo := noisyPhoto(rng, image.Rect(0, 0, 6000, 4000))
+	for _, c := range []struct {
+		name  string
+		uncut []image.Rectangle
+	}{
+		{"10 boxes", randomBoxes(rng, photo.Rect, 10, 600)},
+		{"1000 small boxes", randomBoxes(rng, photo.Rect, 1000, 60)},
+		{"crowd of 200", crowd(photo.Rect, 20, 10)},
+		{"crowd of 1000", crowd(photo.Rect, 40, 25)},
+	} {
+		b.Run(c.name, func(b *testing.B) {
+			for range b.N {
+				mustChoose(b, photo, Request{Shapes: deskShapes, Uncut: c.uncut, Count: 3})
+			}
+		})
+	}
+}
