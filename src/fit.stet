@@ -73,8 +73,7 @@ pub fn first_fit(marks: [Mark], width: Int, height: Int, corners: Rect) -> Rect?
       decreases corners.bottom - top
 
       crop = Rect.at(left, top, width, height)
-      obstacle = marks.first_where(mark => mark.forbids(crop)) else return crop
-      block = forbidden_block(obstacle, crop, corners)
+      block = tallest_forbidden_block(marks, crop, corners) else return crop
       next_left = min(next_left, block.right)
       top = block.bottom
     }
@@ -89,6 +88,34 @@ spec fn is_ruled_out(marks: [Mark], width: Int, height: Int, corners: Rect) -> B
   every crop: Rect {
     if is_placed(crop, width, height, corners) { not respects_all(crop, marks) }
   }
+}
+
+// Returns none if the marks allow the crop. Any mark's block would be correct, but in a crowd of
+// boxes the tallest skips a whole crop's height, where the first may skip only a few pixels.
+fn tallest_forbidden_block(marks: [Mark], crop: Rect, corners: Rect) -> Rect? {
+  proved require has_pixels(crop), crop.left < corners.right, crop.top < corners.bottom
+  proved require every mark in marks { has_pixels(mark.box) }
+  claim (result is none) == respects_all(crop, marks)
+  claim if result is some(block) { rules_out_from(crop, block, marks) }
+
+  var tallest: Rect? = none
+  for mark in marks {
+    invariant if tallest is some(block) { rules_out_from(crop, block, marks) }
+
+    if not mark.forbids(crop) { continue }
+    block = forbidden_block(mark, crop, corners)
+    if tallest is some(other) and other.bottom >= block.bottom { continue }
+    tallest = block
+  }
+
+  tallest
+}
+
+spec fn rules_out_from(crop: Rect, block: Rect, marks: [Mark]) -> Bool {
+  block.left == crop.left
+    and block.top == crop.top
+    and has_pixels(block)
+    and is_ruled_out(marks, crop.right - crop.left, crop.bottom - crop.top, block)
 }
 
 // Given a crop that the mark forbids, returns a block of top left corners, to the right of the
