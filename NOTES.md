@@ -16,3 +16,16 @@
 4. A box that I marked not to be cut is wholly in a crop or wholly out of it.
 5. A shape is reported as unavailable when no crop of it could keep those rules, and only then.
 6. A shape's crops come best first, and none is a near copy of another.
+
+## Other rules
+- Only whole multiples of a shape in lowest terms are exact. So 16:9 from a photograph 1,000 pixels
+  wide is at most 992 wide, and 1001:1000 is unavailable there.
+- A box that only touches a crop's edge from outside is wholly out.
+- An uncut box doesn't attract or repel crops. It only rules out those that would cut it.
+- Boxes that contradict each other make shapes unavailable, and aren't an error.
+- A request is refused for an empty photograph or box, a side of a photograph or a shape that isn't
+  from 1 to 2,147,483,647, a negative least width, or a count below 1.
+- A shape may get fewer crops than were asked for, if there aren't that many distinct ones.
+- Of crops that score alike, the one nearest the photograph's center comes first.
+- Alpha is ignored, so what's transparent in a Go image counts as black. EXIF rotation is the
+  caller's job.
