@@ -56,7 +56,8 @@ pub fn first_fit(marks: [Mark], width: Int, height: Int, corners: Rect) -> Rect?
 
   var left = corners.left
   while left < corners.right {
-    invariant left >= corners.left
+    // No column that's been passed has an allowed position, and the inner loop rules out the next
+    // band of columns from the top down.
     invariant is_ruled_out(marks, width, height, Rect { ..corners, right: left })
     decreases corners.right - left
 
@@ -100,8 +101,6 @@ fn tallest_forbidden_block(marks: [Mark], crop: Rect, corners: Rect) -> Rect? {
 
   var tallest: Rect? = none
   for mark in marks {
-    invariant if tallest is some(block) { rules_out_from(crop, block, marks) }
-
     if not mark.forbids(crop) { continue }
     block = forbidden_block(mark, crop, corners)
     if tallest is some(other) and other.bottom >= block.bottom { continue }

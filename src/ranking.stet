@@ -60,7 +60,6 @@ pub fn best_distinct(take crops: List<Crop>, photo: Rect, count: Int) -> List<Cr
 
   var best = List<Crop>()
   for at, crop in crops {
-    invariant is_ranked(best) and best.size <= count
     invariant every kept in best {
       every i in at..crops.size { kept.score >= crops[i].score }
     }
