@@ -26,6 +26,7 @@
 - A request is refused for an empty photograph or box, a side of a photograph or a shape that isn't
   from 1 to 2,147,483,647, a negative least width, or a count below 1.
 - A shape may get fewer crops than were asked for, if there aren't that many distinct ones.
-- Of crops that score alike, the one nearest the photograph's center comes first.
+- Of crops that score alike, the one nearest the photograph's center comes first, counting the
+  distance across plus the distance down.
 - Alpha is ignored, so what's transparent in a Go image counts as black. EXIF rotation is the
   caller's job.

@@ -5,7 +5,7 @@ import ./src/interest { InterestMap }
 import ./src/photo { Photo, max_side }
 import ./src/ranking { Crop, best_distinct, is_ranked }
 import ./src/rect { Rect }
-import ./src/rules { Mark, Shape, has_pixels, is_within, qualifies }
+import ./src/rules { Mark, Shape, has_pixels, is_frame, is_within, qualifies }
 import ./src/score { Scorer }
 
 // The answer for one shape. Available crops come best first, and there's at least one.
@@ -34,7 +34,7 @@ spec fn is_right(choice: Choice, whole: Rect, shape: Shape, marks: [Mark], count
   match choice {
     :available(crops) => {
       1 <= crops.size <= count
-        and is_ranked(crops)
+        and is_ranked(crops, whole)
         and every crop in crops { qualifies(crop.area, whole, shape, marks) }
     }
     :unavailable => every area: Rect { not qualifies(area, whole, shape, marks) }
@@ -48,7 +48,7 @@ fn choose_for_shape(
   marks: [Mark],
   count: Int,
 ) -> Choice {
-  proved require has_pixels(whole), shape.width > 0, shape.height > 0, count > 0
+  proved require is_frame(whole), shape.width > 0, shape.height > 0, count > 0
   proved require every mark in marks { has_pixels(mark.box) }
   claim is_right(result, whole, shape, marks, count)
 

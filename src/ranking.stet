@@ -1,6 +1,7 @@
 // Picks the best of the scored crops, passing over near copies of better ones.
 
 import ./rect { Rect }
+import ./rules { is_frame, is_part_of }
 
 // A higher score is better. Scores compare crops of one photograph, and mean nothing beyond it.
 pub data Crop { area: Rect, score: Int }
@@ -20,22 +21,33 @@ pub spec fn are_distinct(a: Rect, b: Rect) -> Bool {
   3 * overlap_of(a, b) <= 2 * (size_of(a) + size_of(b) - overlap_of(a, b))
 }
 
+// How far apart two rectangles' centers are, in half pixels, across plus down.
+spec fn centers_apart(a: Rect, b: Rect) -> Int {
+  ((a.left + a.right) - (b.left + b.right)).abs() + ((a.top + a.bottom) - (b.top + b.bottom)).abs()
+}
+
+// Says whether `a` scores higher than `b`, or the same and is no farther from the center.
+spec fn is_as_good(a: Crop, b: Crop, photo: Rect) -> Bool {
+  a.score > b.score
+    or (a.score == b.score and centers_apart(a.area, photo) <= centers_apart(b.area, photo))
+}
+
 // Says whether the crops come best first, and are all distinct.
-pub spec fn is_ranked(crops: [Crop]) -> Bool {
+pub spec fn is_ranked(crops: [Crop], photo: Rect) -> Bool {
   every j in 0..crops.size {
     every i in 0..j {
-      crops[i].score >= crops[j].score and are_distinct(crops[i].area, crops[j].area)
+      is_as_good(crops[i], crops[j], photo) and are_distinct(crops[i].area, crops[j].area)
     }
   }
 }
 
 // A crop is only passed over for a near copy that's as good, or for a full list that's all as good.
-spec fn is_accounted_for(crop: Crop, best: [Crop], count: Int) -> Bool {
+spec fn is_accounted_for(crop: Crop, best: [Crop], photo: Rect, count: Int) -> Bool {
   best.has(crop)
     or (any kept in best {
-      kept.score >= crop.score and not are_distinct(kept.area, crop.area)
+      is_as_good(kept, crop, photo) and not are_distinct(kept.area, crop.area)
     })
-    or (best.size == count and every kept in best { kept.score >= crop.score })
+    or (best.size == count and every kept in best { is_as_good(kept, crop, photo) })
 }
 
 fn is_near_copy(a: Rect, b: Rect) -> Bool {
@@ -48,23 +60,22 @@ fn is_near_copy(a: Rect, b: Rect) -> Bool {
 // Returns up to `count` of the crops. Of those that score alike, the nearest to the photograph's
 // center goes first.
 pub fn best_distinct(take crops: List<Crop>, photo: Rect, count: Int) -> List<Crop> {
-  proved require count > 0
-  claim is_ranked(result)
+  proved require count > 0, is_frame(photo), every crop in crops { is_part_of(crop.area, photo) }
+  claim is_ranked(result, photo)
   claim result.size <= count and (result.size > 0) == ((old crops).size > 0)
   claim every crop in result { (old crops).has(crop) }
 
-  claim every crop in old crops { is_accounted_for(crop, result, count) }
+  claim every crop in old crops { is_accounted_for(crop, result, photo, count) }
 
-  crops.sort_by_int(crop => distance_off_center(crop.area, photo))
-  crops.sort_with((a, b) => a.score > b.score)
+  sort_best_first(edit crops, photo)
 
   var best = List<Crop>()
   for at, crop in crops {
     invariant every kept in best {
-      every i in at..crops.size { kept.score >= crops[i].score }
+      every i in at..crops.size { is_as_good(kept, crops[i], photo) }
     }
 
-    invariant every i in 0..at { is_accounted_for(crops[i], best, count) }
+    invariant every i in 0..at { is_accounted_for(crops[i], best, photo, count) }
 
     if best.size == count { break }
     if not best.any(kept => is_near_copy(kept.area, crop.area)) { best.push(crop) }
@@ -73,8 +84,27 @@ pub fn best_distinct(take crops: List<Crop>, photo: Rect, count: Int) -> List<Cr
   best
 }
 
-// This is in half pixels, across plus down.
+// The second sort is stable, so crops that score alike stay in the first one's order.
+fn sort_best_first(edit crops: [Crop], photo: Rect) {
+  proved require is_frame(photo), every crop in crops { is_part_of(crop.area, photo) }
+  claim is_permutation(crops, old crops)
+  claim every j in 0..crops.size {
+    every i in 0..j { is_as_good(crops[i], crops[j], photo) }
+  }
+
+  crops.sort_by_int(crop => distance_off_center(crop.area, photo))
+  prove every j in 0..crops.size {
+    every i in 0..j {
+      centers_apart(crops[i].area, photo) <= centers_apart(crops[j].area, photo)
+    }
+  }
+
+  crops.sort_with((a, b) => a.score > b.score)
+}
+
 fn distance_off_center(crop: Rect, photo: Rect) -> Int {
+  claim result == centers_apart(crop, photo)
+
   across = crop.left + crop.right - photo.left - photo.right
   down = crop.top + crop.bottom - photo.top - photo.bottom
   across.abs() + down.abs()

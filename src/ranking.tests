@@ -17,6 +17,15 @@ test picked {
 
   // Ties go to the center.
   [square(0, 1), square(800, 1), square(450, 1)], 3 => [450, 800, 0]
+  [square(440, 1), square(450, 1), square(0, 2)], 2 => [0, 450]
+}
+
+test "a tie goes by the distance across plus the distance down" {
+  centered = Rect.at(495, 45, 10, 10)
+  diagonal = Crop { area: Rect.at(centered.left + 20, centered.top + 20, 10, 10), score: 1 }
+  above = Crop { area: Rect.at(centered.left, centered.top - 39, 10, 10), score: 1 }
+  beside = Crop { area: Rect.at(centered.left - 41, centered.top, 10, 10), score: 1 }
+  expect best_distinct([beside, diagonal, above], photo, 3) == [above, diagonal, beside]
 }
 
 test "a tighter crop of the same spot is distinct once it drops a third of the area" {

@@ -24,6 +24,15 @@ pub spec fn is_within(inner: Rect, outer: Rect) -> Bool {
     and inner.bottom <= outer.bottom
 }
 
+pub spec fn is_part_of(part: Rect, photo: Rect) -> Bool {
+  has_pixels(part) and is_within(part, photo)
+}
+
+// Says whether these could be a photograph's bounds.
+pub spec fn is_frame(rect: Rect) -> Bool {
+  rect.left == 0 and rect.top == 0 and 0 < rect.right < 1 << 31 and 0 < rect.bottom < 1 << 31
+}
+
 pub spec fn are_apart(a: Rect, b: Rect) -> Bool {
   a.right <= b.left or b.right <= a.left or a.bottom <= b.top or b.bottom <= a.top
 }
