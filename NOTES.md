@@ -16,6 +16,8 @@
 4. A box that I marked not to be cut is wholly in a crop or wholly out of it.
 5. A shape is reported as unavailable when no crop of it could keep those rules, and only then.
 6. A shape's crops come best first, and none is a near copy of another.
+7. They're the best of the windows that were tried. I never miss a window, except for a near copy
+   that's as good, or because I have all the crops that I asked for and each is as good.
 
 ## Other rules
 - Only whole multiples of a shape in lowest terms are exact. So 16:9 from a photograph 1,000 pixels
@@ -25,7 +27,9 @@
 - Boxes that contradict each other make shapes unavailable, and aren't an error.
 - A request is refused for an empty photograph or box, a side of a photograph or a shape that isn't
   from 1 to 2,147,483,647, a negative least width, or a count below 1.
-- A shape may get fewer crops than were asked for, if there aren't that many distinct ones.
+- A shape gets fewer crops than were asked for only if every other window that was tried is a near
+  copy of a crop that it got. Windows go down to half the width of the largest crop that qualifies,
+  so a smaller crop isn't offered, even if it qualifies and is distinct.
 - Of crops that score alike, the one nearest the photograph's center comes first, counting the
   distance across plus the distance down.
 - Alpha is ignored, so what's transparent in a Go image counts as black. EXIF rotation is the

@@ -3,7 +3,7 @@
 import ./src/candidates { list_candidates }
 import ./src/interest { InterestMap }
 import ./src/photo { Photo, max_side }
-import ./src/ranking { Crop, best_distinct, is_ranked }
+import ./src/ranking { Crop, best_distinct, is_accounted_for, is_ranked }
 import ./src/rect { Rect }
 import ./src/rules { Mark, Shape, has_pixels, is_frame, is_within, qualifies }
 import ./src/score { Scorer }
@@ -25,6 +25,18 @@ export fn choose_crops(image: Photo, shapes: [Shape], marks: [Mark], count: Int)
       and every i in 0..shapes.size { is_right(result[i], whole, shapes[i], marks, count) }
   }
 
+  claim if succeeds {
+    every i in 0..shapes.size {
+      is_best_of(
+        result[i],
+        list_candidates(whole, shapes[i], marks),
+        Scorer(InterestMap(image), marks),
+        whole,
+        count,
+      )
+    }
+  }
+
   check_request(image, shapes, marks, count)
   scorer = Scorer(InterestMap(image), marks)
   shapes.map(shape => choose_for_shape(scorer, image.bounds(), shape, marks, count))
@@ -41,6 +53,18 @@ spec fn is_right(choice: Choice, whole: Rect, shape: Shape, marks: [Mark], count
   }
 }
 
+// Each crop is a window that was tried, with its own score. Any other window was passed over for a
+// near copy that's as good, or because the list is full of crops that are.
+spec fn is_best_of(choice: Choice, tried: [Rect], scorer: Scorer, whole: Rect, count: Int) -> Bool {
+  :available(crops) = choice else return tried.is_empty()
+  (every crop in crops {
+    tried.has(crop.area) and crop.score == scorer.score(crop.area)
+  })
+    and every area in tried {
+      is_accounted_for(Crop { area, score: scorer.score(area) }, crops, whole, count)
+    }
+}
+
 fn choose_for_shape(
   scorer: Scorer,
   whole: Rect,
@@ -51,6 +75,7 @@ fn choose_for_shape(
   proved require is_frame(whole), shape.width > 0, shape.height > 0, count > 0
   proved require every mark in marks { has_pixels(mark.box) }
   claim is_right(result, whole, shape, marks, count)
+  claim is_best_of(result, list_candidates(whole, shape, marks), scorer, whole, count)
 
   candidates = list_candidates(whole, shape, marks)
   if candidates.is_empty() { return :unavailable }

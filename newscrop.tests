@@ -108,3 +108,20 @@ test "a subject on an evenly busy background isn't given up for the photograph's
   canvas.fill(Rect.at(56, 16, 8, 8), red)
   expect best(canvas, square).contains(Rect.at(56, 16, 8, 8))
 }
+
+test "a shape gets as many crops as were asked for, if its windows have that many distinct ones" {
+  count = each(1, 6, 40)
+  expect areas(choose_crops(Canvas(120, 30).photo(), [strip], [], count)[0]).size == count
+}
+
+test "a shape gets fewer crops rather than any below half the largest size" {
+  crops = areas(
+    choose_crops(
+      Canvas(300, 200).photo(),
+      [Shape { width: 3, height: 2 }],
+      [essential(10, 10, 10, 10)],
+      10,
+    )[0]
+  )
+  expect crops.size < 10 and crops.all(crop => crop.width() >= 150)
+}

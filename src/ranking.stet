@@ -42,7 +42,7 @@ pub spec fn is_ranked(crops: [Crop], photo: Rect) -> Bool {
 }
 
 // A crop is only passed over for a near copy that's as good, or for a full list that's all as good.
-spec fn is_accounted_for(crop: Crop, best: [Crop], photo: Rect, count: Int) -> Bool {
+pub spec fn is_accounted_for(crop: Crop, best: [Crop], photo: Rect, count: Int) -> Bool {
   best.has(crop)
     or (any kept in best {
       is_as_good(kept, crop, photo) and not are_distinct(kept.area, crop.area)
