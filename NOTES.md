@@ -23,7 +23,8 @@
 - Only whole multiples of a shape in lowest terms are exact. So 16:9 from a photograph 1,000 pixels
   wide is at most 992 wide, and 1001:1000 is unavailable there.
 - A box that only touches a crop's edge from outside is wholly out.
-- An uncut box doesn't attract or repel crops. It only rules out those that would cut it.
+- The box that a crop tries to center is the smallest one around all the essential boxes.
+- An uncut box changes no crop's score. It only rules out those that would cut it.
 - Boxes that contradict each other make shapes unavailable, and aren't an error.
 - A request is refused for an empty photograph or box, a side of a photograph or a shape that isn't
   from 1 to 2,147,483,647, a negative least width, or a count below 1.

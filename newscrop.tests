@@ -125,3 +125,10 @@ test "a shape gets fewer crops rather than any below half the largest size" {
   )
   expect crops.size < 10 and crops.all(crop => crop.width() >= 150)
 }
+
+test "several essential boxes are centered together, in any order and whatever is uncut" {
+  // Together they're just as wide as one of the crop's inner frames, so no other position ties.
+  marks = [essential(68, 18, 4, 4), uncut(0, 0, 4, 4), essential(84, 18, 4, 4)]
+  crop = best(Canvas(120, 40), Shape { ..square, min_width: 40 }, each(marks, marks.reversed()))
+  expect crop == Rect.at(58, 0, 40, 40)
+}
