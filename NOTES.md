@@ -18,6 +18,9 @@
 6. A shape's crops come best first, and none is a near copy of another.
 7. They're the best of the windows that were tried. I never miss a window, except for a near copy
    that's as good, or because I have all the crops that I asked for and each is as good.
+8. No spot is overlooked. At each size that's tried, a crop that keeps rules 1 to 4 has a window
+   less than a step away, across and down. A step is a 32nd of the crop's side, or a 128th of the
+   room that it has to move in, if that's more.
 
 ## Other rules
 - Only whole multiples of a shape in lowest terms are exact. So 16:9 from a photograph 1,000 pixels

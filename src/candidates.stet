@@ -2,7 +2,7 @@
 
 import ./fit { corners_within, first_fit, largest_fit }
 import ./rect { Rect }
-import ./rules { Mark, Shape, has_pixels, qualifies }
+import ./rules { Mark, Shape, has_pixels, is_within, qualifies, respects_all }
 
 // Sizes go down from the largest that qualifies to half of that, in this many steps.
 const size_steps = 8
@@ -13,8 +13,7 @@ const slide_divisor = 32
 // A crop that's tiny beside its photograph takes longer steps, to have at most this many each way.
 const max_slide_steps = 128
 
-// Slides windows of several sizes across the photograph. Where a mark forbids a window, it moves to
-// the first allowed position before the next step, so even a narrow gap between boxes gets a crop.
+// Slides windows of several sizes across the photograph.
 pub fn list_candidates(photo: Rect, shape: Shape, marks: [Mark]) -> List<Rect> {
   proved require has_pixels(photo), shape.width > 0, shape.height > 0
   proved require every mark in marks { has_pixels(mark.box) }
@@ -27,17 +26,74 @@ pub fn list_candidates(photo: Rect, shape: Shape, marks: [Mark]) -> List<Rect> {
   var candidates: List<Rect> = [largest]
   for width in widths_to_try(shape, largest.width()) {
     height = shape.height_for(width) else panic("each width is a multiple of the shape's least")
-    corners = corners_within(photo, width, height)
-    rows = slide_spans(corners.top, corners.bottom, height)
-    for column in slide_spans(corners.left, corners.right, width) {
-      for row in rows {
-        tile = Rect { left: column.start, top: row.start, right: column.end, bottom: row.end }
-        if first_fit(marks, width, height, tile) is some(crop) { candidates.push(crop) }
-      }
-    }
+    candidates.append(slide_window(photo, width, height, marks))
   }
 
   candidates
+}
+
+// Says whether two crops have the same size, and are less than one step apart each way.
+spec fn is_near(a: Rect, b: Rect, photo: Rect) -> Bool {
+  a.right - a.left == b.right - b.left
+    and a.bottom - a.top == b.bottom - b.top
+    and is_under_a_step((a.left - b.left).abs(), a.right - a.left, photo.right - photo.left)
+    and is_under_a_step((a.top - b.top).abs(), a.bottom - a.top, photo.bottom - photo.top)
+}
+
+// These are NOTES.md's numbers, written out so that a change to the constants above is noticed.
+spec fn is_under_a_step(distance: Int, crop_side: Int, photo_side: Int) -> Bool {
+  32 * distance < crop_side or 128 * distance < photo_side - crop_side
+}
+
+// Where a mark forbids a window, it moves to the first allowed position before the next step, so
+// even a narrow gap between boxes gets a crop.
+fn slide_window(photo: Rect, width: Int, height: Int, marks: [Mark]) -> List<Rect> {
+  proved require width > 0, height > 0, every mark in marks { has_pixels(mark.box) }
+  claim every crop in result { is_window(crop, photo, width, height, marks) }
+  claim every other: Rect {
+    if is_window(other, photo, width, height, marks) { has_near(result, other, photo) }
+  }
+
+  corners = corners_within(photo, width, height)
+  columns = slide_spans(corners.left, corners.right, width)
+  rows = slide_spans(corners.top, corners.bottom, height)
+  var windows = List<Rect>()
+  for across, column in columns {
+    invariant every crop in windows { is_window(crop, photo, width, height, marks) }
+    invariant every other: Rect {
+      if is_window(other, photo, width, height, marks)
+          and other.left < reached(columns, across, corners.left) {
+        has_near(windows, other, photo)
+      }
+    }
+
+    for down, row in rows {
+      invariant every crop in windows { is_window(crop, photo, width, height, marks) }
+      invariant every other: Rect {
+        if is_window(other, photo, width, height, marks)
+            and (other.left < column.start
+              or (other.left < column.end and other.top < reached(rows, down, corners.top))) {
+          has_near(windows, other, photo)
+        }
+      }
+
+      tile = Rect { left: column.start, top: row.start, right: column.end, bottom: row.end }
+      if first_fit(marks, width, height, tile) is some(crop) { windows.push(crop) }
+    }
+  }
+
+  windows
+}
+
+spec fn is_window(crop: Rect, photo: Rect, width: Int, height: Int, marks: [Mark]) -> Bool {
+  crop.right - crop.left == width
+    and crop.bottom - crop.top == height
+    and is_within(crop, photo)
+    and respects_all(crop, marks)
+}
+
+spec fn has_near(windows: [Rect], other: Rect, photo: Rect) -> Bool {
+  any window in windows { is_near(window, other, photo) }
 }
 
 // Only multiples of the shape's width, in lowest terms, have exactly its proportions.
@@ -57,14 +113,34 @@ fn widths_to_try(shape: Shape, largest: Int) -> List<Int> {
 
 type Span { start: Int, end: Int }
 
+// Returns where the first `count` spans end.
+spec fn reached(spans: [Span], count: Int, start: Int) -> Int {
+  if 0 < count <= spans.size { spans[count - 1].end } else { start }
+}
+
 // Divides the positions `start..end` into spans. The first, the middle and the last position each
 // begin one, so that a crop can be centered, or flush with either edge of the photograph.
 fn slide_spans(start: Int, end: Int, crop_side: Int) -> List<Span> {
   require start < end, crop_side > 0
   claim every span in result { start <= span.start and span.end <= end }
+  claim every at, span in result { span.start == reached(result, at, start) }
+  claim reached(result, result.size, start) == end
+  claim every span in result {
+    is_under_a_step(span.end - 1 - span.start, crop_side, end - 1 - start + crop_side)
+  }
 
   room = end - 1 - start
   steps = min(min((room * slide_divisor).ceil_div(crop_side).round_up(2), max_slide_steps), room)
+  prove every step in 0..steps {
+    is_under_a_step(
+      room * (step + 1) / steps - room * step / steps - 1,
+      crop_side,
+      room + crop_side,
+    )
+  } by {
+    spans_are_short(room, steps, step, crop_side)
+  }
+
   var spans = List.filled_by(steps, step => Span {
     start: start + room * step / steps,
     end: start + room * (step + 1) / steps,
@@ -72,4 +148,20 @@ fn slide_spans(start: Int, end: Int, crop_side: Int) -> List<Span> {
 
   spans.push(Span { start: end - 1, end })
   spans
+}
+
+proof fn spans_are_short(room: Int, steps: Int, step: Int, crop_side: Int) {
+  require 0 <= step < steps <= room, crop_side > 0
+  require steps == room or steps >= 128 or steps * crop_side >= 32 * room
+
+  spec distance = room * (step + 1) / steps - room * step / steps - 1
+  claim is_under_a_step(distance, crop_side, room + crop_side)
+
+  prove distance * steps < room
+  if distance > 0 {
+    prove if steps >= 128 { 128 * distance < room }
+    prove steps != room
+    prove distance * steps * crop_side < room * crop_side
+    prove if steps * crop_side >= 32 * room { distance * steps * crop_side >= distance * 32 * room }
+  }
 }

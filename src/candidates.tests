@@ -46,3 +46,15 @@ test "in a tiny photograph, the candidates are all the crops down to half the la
   expect Set.of(list_candidates(Rect.at(0, 0, width, height), small.shape(), marks))
     == Set.of(expected)
 }
+
+// Returns how many positions across, and how many down, a square gets on a 24-megapixel photograph.
+fn positions(side: Int) -> (Int, Int) {
+  windows = slide_window(Rect.at(0, 0, 6000, 4000), side, side, [])
+  (Set.of(windows.map(window => window.left)).size, Set.of(windows.map(window => window.top)).size)
+}
+
+test positions {
+  4000 => (17, 1)  // Sixteen steps of 125 pixels, which is a 32nd of the side.
+  2000 => (65, 33)
+  500  => (129, 129)
+}
