@@ -18,9 +18,11 @@
 6. A shape's crops come best first, and none is a near copy of another.
 7. They're the best of the windows that were tried. I never miss a window, except for a near copy
    that's as good, or because I have all the crops that I asked for and each is as good.
-8. No spot is overlooked. At each size that's tried, a crop that keeps rules 1 to 4 has a window
-   less than a step away, across and down. A step is a 32nd of the crop's side, or a 128th of the
-   room that it has to move in, if that's more.
+8. The largest size that qualifies is tried, and so is each sixteenth less, down to half of it. Each
+   is widened as little as exact proportions and my least width need.
+9. No spot is overlooked. At each of those sizes, a crop that qualifies has a window less than a
+   step away, across and down. A step is a 32nd of the crop's side, or a 128th of the room that it
+   has to move in, if that's more.
 
 ## Other rules
 - Only whole multiples of a shape in lowest terms are exact. So 16:9 from a photograph 1,000 pixels
@@ -32,8 +34,8 @@
 - A request is refused for an empty photograph or box, a side of a photograph or a shape that isn't
   from 1 to 2,147,483,647, a negative least width, or a count below 1.
 - A shape gets fewer crops than were asked for only if every other window that was tried is a near
-  copy of a crop that it got. Windows go down to half the width of the largest crop that qualifies,
-  so a smaller crop isn't offered, even if it qualifies and is distinct.
+  copy of a crop that it got. A crop that isn't among the windows, such as one below half the width
+  of the largest, isn't offered even if it qualifies and is distinct.
 - Of crops that score alike, the one nearest the photograph's center comes first, counting the
   distance across plus the distance down.
 - Alpha is ignored, so what's transparent in a Go image counts as black. EXIF rotation is the

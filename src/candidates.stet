@@ -1,5 +1,7 @@
 // Lists the crops that are worth scoring.
 
+part proofs/candidates
+
 import ./fit { corners_within, first_fit, largest_fit }
 import ./rect { Rect }
 import ./rules { Mark, Shape, has_pixels, is_within, qualifies, respects_all }
@@ -19,17 +21,61 @@ pub fn list_candidates(photo: Rect, shape: Shape, marks: [Mark]) -> List<Rect> {
   proved require every mark in marks { has_pixels(mark.box) }
   claim every crop in result { qualifies(crop, photo, shape, marks) }
   claim every other: Rect {
-    if qualifies(other, photo, shape, marks) { result.size > 0 }
+    if qualifies(other, photo, shape, marks) {
+      result.size > 0 and width_of(other) <= width_of(result[0])
+    }
+  }
+
+  claim every crop in result { 2 * width_of(crop) >= width_of(result[0]) }
+  claim every other: Rect {
+    if qualifies(other, photo, shape, marks)
+        and result.size > 0
+        and is_width_to_try(width_of(other), shape, width_of(result[0])) {
+      has_near(result, other, photo)
+    }
   }
 
   largest = largest_fit(photo, shape, marks) else return []
+  widths = widths_to_try(shape, largest.width())
   var candidates: List<Rect> = [largest]
-  for width in widths_to_try(shape, largest.width()) {
+  for at, width in widths {
+    invariant candidates.size > 0 and candidates[0] == largest
+    invariant every crop in candidates {
+      qualifies(crop, photo, shape, marks) and 2 * width_of(crop) >= width_of(largest)
+    }
+
+    invariant every other: Rect {
+      if qualifies(other, photo, shape, marks) and widths[..at].has(width_of(other)) {
+        has_near(candidates, other, photo)
+      }
+    }
+
     height = shape.height_for(width) else panic("each width is a multiple of the shape's least")
     candidates.append(slide_window(photo, width, height, marks))
   }
 
   candidates
+}
+
+spec fn width_of(rect: Rect) -> Int { rect.right - rect.left }
+
+// Says whether a whole number of pixels down gives this width exactly the shape's proportions.
+spec fn is_exact(width: Int, shape: Shape) -> Bool {
+  shape.width > 0 and width * shape.height % shape.width == 0
+}
+
+spec fn is_first_exact(width: Int, from: Int, shape: Shape) -> Bool {
+  width >= from
+    and is_exact(width, shape)
+    and every less in from..width { not is_exact(less, shape) }
+}
+
+// The sizes go down by sixteenths of the largest, to half of it. Each is then widened as little as
+// the shape needs.
+spec fn is_width_to_try(width: Int, shape: Shape, largest: Int) -> Bool {
+  any sixteenths in 0..9 {
+    is_first_exact(width, max(largest - largest * sixteenths / 16, shape.min_width), shape)
+  }
 }
 
 // Says whether two crops have the same size, and are less than one step apart each way.
@@ -96,19 +142,49 @@ spec fn has_near(windows: [Rect], other: Rect, photo: Rect) -> Bool {
   any window in windows { is_near(window, other, photo) }
 }
 
-// Only multiples of the shape's width, in lowest terms, have exactly its proportions.
 fn widths_to_try(shape: Shape, largest: Int) -> List<Int> {
   proved require shape.width > 0, shape.height > 0, largest > 0
-  claim every width in result { width > 0 and width >= shape.min_width }
+  proved require largest >= shape.min_width, is_exact(largest, shape)
+  claim every width in result {
+    is_exact(width, shape) and shape.min_width <= width <= largest <= 2 * width
+  }
 
-  unit = shape.width / shape.width.gcd(shape.height)
+  claim every width: Int {
+    if is_width_to_try(width, shape, largest) { result.has(width) }
+  }
+
   var widths = List<Int>()
-  for step in 0..=size_steps {
+  for step in 0..size_steps + 1 {
+    invariant every width in widths {
+      is_exact(width, shape) and shape.min_width <= width <= largest <= 2 * width
+    }
+
+    invariant every done in 0..step {
+      any width in widths {
+        is_first_exact(width, max(largest - largest * done / 16, shape.min_width), shape)
+      }
+    }
+
     wanted = largest - largest * step / (2 * size_steps)
-    widths.push_unique(max(wanted, shape.min_width).round_up(unit))
+    widths.push_unique(widen_to_exact(max(wanted, shape.min_width), shape))
   }
 
   widths
+}
+
+// Only multiples of the shape's width, in lowest terms, have exactly its proportions.
+fn widen_to_exact(width: Int, shape: Shape) -> Int {
+  proved require shape.width > 0, shape.height > 0, width > 0
+  claim is_first_exact(result, width, shape)
+
+  common = shape.width.gcd(shape.height)
+  unit = shape.width / common
+  widened = width.round_up(unit)
+  prove every other in width..widened + 1 { is_exact(other, shape) == (other % unit == 0) } by {
+    exact_widths_are_multiples(other, shape.width, shape.height, common)
+  }
+
+  widened
 }
 
 type Span { start: Int, end: Int }
@@ -148,20 +224,4 @@ fn slide_spans(start: Int, end: Int, crop_side: Int) -> List<Span> {
 
   spans.push(Span { start: end - 1, end })
   spans
-}
-
-proof fn spans_are_short(room: Int, steps: Int, step: Int, crop_side: Int) {
-  require 0 <= step < steps <= room, crop_side > 0
-  require steps == room or steps >= 128 or steps * crop_side >= 32 * room
-
-  spec distance = room * (step + 1) / steps - room * step / steps - 1
-  claim is_under_a_step(distance, crop_side, room + crop_side)
-
-  prove distance * steps < room
-  if distance > 0 {
-    prove if steps >= 128 { 128 * distance < room }
-    prove steps != room
-    prove distance * steps * crop_side < room * crop_side
-    prove if steps * crop_side >= 32 * room { distance * steps * crop_side >= distance * 32 * room }
-  }
 }
