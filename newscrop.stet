@@ -5,7 +5,7 @@ import ./src/interest { InterestMap }
 import ./src/photo { Photo, max_side }
 import ./src/ranking { Crop, best_distinct, is_accounted_for, is_ranked }
 import ./src/rect { Rect }
-import ./src/rules { Mark, Shape, has_pixels, is_frame, is_within, qualifies }
+import ./src/rules { Mark, Shape, has_pixels, is_frame, is_part_of, is_shape, is_within, qualifies }
 import ./src/score { Scorer }
 
 // The answer for one shape. Available crops come best first, and there's at least one.
@@ -19,6 +19,7 @@ export fn choose_crops(image: Photo, shapes: [Shape], marks: [Mark], count: Int)
     fails Problem {
   spec whole = Rect { left: 0, top: 0, right: image.width, bottom: image.height }
 
+  claim terminates
   claim succeeds == is_well_formed(image, shapes, marks, count)
   claim if succeeds {
     result.size == shapes.size
@@ -72,8 +73,8 @@ fn choose_for_shape(
   marks: [Mark],
   count: Int,
 ) -> Choice {
-  proved require is_frame(whole), shape.width > 0, shape.height > 0, count > 0
-  proved require every mark in marks { has_pixels(mark.box) }
+  proved require is_frame(whole), is_shape(shape), count > 0
+  proved require every mark in marks { is_part_of(mark.box, whole) }
   claim is_right(result, whole, shape, marks, count)
   claim is_best_of(result, list_candidates(whole, shape, marks), scorer, whole, count)
 
@@ -98,6 +99,7 @@ spec fn is_well_formed(image: Photo, shapes: [Shape], marks: [Mark], count: Int)
 }
 
 fn check_request(image: Photo, shapes: [Shape], marks: [Mark], count: Int) fails Problem {
+  claim never panics
   claim succeeds == is_well_formed(image, shapes, marks, count)
 
   if not image.is_valid() { fail :bad_photo }

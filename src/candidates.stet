@@ -4,7 +4,7 @@ part proofs/candidates
 
 import ./fit { corners_within, first_fit, largest_fit }
 import ./rect { Rect }
-import ./rules { Mark, Shape, has_pixels, is_within, qualifies, respects_all }
+import ./rules { Mark, Shape, is_frame, is_part_of, is_shape, is_within, qualifies, respects_all }
 
 // Sizes go down from the largest that qualifies to half of that, in this many steps.
 const size_steps = 8
@@ -17,8 +17,9 @@ const max_slide_steps = 128
 
 // Slides windows of several sizes across the photograph.
 pub fn list_candidates(photo: Rect, shape: Shape, marks: [Mark]) -> List<Rect> {
-  proved require has_pixels(photo), shape.width > 0, shape.height > 0
-  proved require every mark in marks { has_pixels(mark.box) }
+  proved require is_frame(photo), is_shape(shape)
+  proved require every mark in marks { is_part_of(mark.box, photo) }
+  claim never panics
   claim every crop in result { qualifies(crop, photo, shape, marks) }
   claim every other: Rect {
     if qualifies(other, photo, shape, marks) {
@@ -50,7 +51,10 @@ pub fn list_candidates(photo: Rect, shape: Shape, marks: [Mark]) -> List<Rect> {
       }
     }
 
+    prove is_exact(width, shape) and 0 < width <= width_of(largest)
+    prove width * shape.height == width * shape.height / shape.width * shape.width
     height = shape.height_for(width) else panic("each width is a multiple of the shape's least")
+    prove height * shape.width <= (largest.bottom - largest.top) * shape.width
     candidates.append(slide_window(photo, width, height, marks))
   }
 
@@ -94,7 +98,9 @@ spec fn is_under_a_step(distance: Int, crop_side: Int, photo_side: Int) -> Bool 
 // Where a mark forbids a window, it moves to the first allowed position before the next step, so
 // even a narrow gap between boxes gets a crop.
 fn slide_window(photo: Rect, width: Int, height: Int, marks: [Mark]) -> List<Rect> {
-  proved require width > 0, height > 0, every mark in marks { has_pixels(mark.box) }
+  proved require is_frame(photo), 0 < width <= photo.right, 0 < height <= photo.bottom
+  proved require every mark in marks { is_part_of(mark.box, photo) }
+  claim never panics
   claim every crop in result { is_window(crop, photo, width, height, marks) }
   claim every other: Rect {
     if is_window(other, photo, width, height, marks) { has_near(result, other, photo) }
@@ -143,8 +149,9 @@ spec fn has_near(windows: [Rect], other: Rect, photo: Rect) -> Bool {
 }
 
 fn widths_to_try(shape: Shape, largest: Int) -> List<Int> {
-  proved require shape.width > 0, shape.height > 0, largest > 0
+  proved require is_shape(shape), 0 < largest < 1 << 31
   proved require largest >= shape.min_width, is_exact(largest, shape)
+  claim never panics
   claim every width in result {
     is_exact(width, shape) and shape.min_width <= width <= largest <= 2 * width
   }
@@ -174,7 +181,8 @@ fn widths_to_try(shape: Shape, largest: Int) -> List<Int> {
 
 // Only multiples of the shape's width, in lowest terms, have exactly its proportions.
 fn widen_to_exact(width: Int, shape: Shape) -> Int {
-  proved require shape.width > 0, shape.height > 0, width > 0
+  proved require is_shape(shape), 0 < width < 1 << 31
+  claim never panics
   claim is_first_exact(result, width, shape)
 
   common = shape.width.gcd(shape.height)

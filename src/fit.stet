@@ -2,12 +2,16 @@
 // exact to the pixel: if they find nothing, there's nothing to find.
 
 import ./rect { Rect }
-import ./rules { Mark, Shape, has_pixels, qualifies, respects, respects_all }
+import ./rules {
+  Mark, Shape, has_pixels, is_frame, is_in_range, is_part_of, is_shape, qualifies, respects,
+  respects_all,
+}
 
 // Returns a crop of the largest size that qualifies anywhere in the photograph.
 pub fn largest_fit(photo: Rect, shape: Shape, marks: [Mark]) -> Rect? {
-  proved require has_pixels(photo), shape.width > 0, shape.height > 0
-  proved require every mark in marks { has_pixels(mark.box) }
+  proved require is_frame(photo), is_shape(shape)
+  proved require every mark in marks { is_part_of(mark.box, photo) }
+  claim never panics
   claim if result is some(crop) { qualifies(crop, photo, shape, marks) }
   claim every other: Rect {
     if qualifies(other, photo, shape, marks) {
@@ -22,6 +26,7 @@ pub fn largest_fit(photo: Rect, shape: Shape, marks: [Mark]) -> Rect? {
     }
 
     height = shape.height_for(width) else continue
+    prove height <= photo.bottom
     found = first_fit(marks, width, height, corners_within(photo, width, height))
     if found is not none { return found }
   }
@@ -47,7 +52,9 @@ pub spec fn is_placed(crop: Rect, width: Int, height: Int, corners: Rect) -> Boo
 // `corners`. A mark that forbids one position rules out a whole block of them, which is skipped, so
 // the time depends on the number of marks and not on the number of pixels.
 pub fn first_fit(marks: [Mark], width: Int, height: Int, corners: Rect) -> Rect? {
-  proved require width > 0, height > 0, every mark in marks { has_pixels(mark.box) }
+  proved require 0 < width < 1 << 31, 0 < height < 1 << 31, is_in_range(corners)
+  proved require every mark in marks { has_pixels(mark.box) and is_in_range(mark.box) }
+  claim never panics
   claim if result is some(crop) {
     is_placed(crop, width, height, corners) and respects_all(crop, marks)
   }
@@ -59,6 +66,7 @@ pub fn first_fit(marks: [Mark], width: Int, height: Int, corners: Rect) -> Rect?
     // No column that's been passed has an allowed position, and the inner loop rules out the next
     // band of columns from the top down.
     invariant is_ruled_out(marks, width, height, Rect { ..corners, right: left })
+    invariant left >= corners.left
     decreases corners.right - left
 
     var top = corners.top, next_left = corners.right

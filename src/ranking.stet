@@ -1,7 +1,7 @@
 // Picks the best of the scored crops, passing over near copies of better ones.
 
 import ./rect { Rect }
-import ./rules { is_frame, is_part_of }
+import ./rules { is_frame, is_in_range, is_part_of }
 
 // A higher score is better. Scores compare crops of one photograph, and mean nothing beyond it.
 pub data Crop { area: Rect, score: Int }
@@ -50,10 +50,16 @@ pub spec fn is_accounted_for(crop: Crop, best: [Crop], photo: Rect, count: Int) 
     or (best.size == count and every kept in best { is_as_good(kept, crop, photo) })
 }
 
+spec fn is_measurable(rect: Rect) -> Bool { is_in_range(rect) and size_of(rect) <= 1 << 54 }
+
 fn is_near_copy(a: Rect, b: Rect) -> Bool {
+  proved require is_measurable(a), is_measurable(b)
+  claim never panics
   claim result == not are_distinct(a, b)
 
+  prove overlap_of(a, b) <= size_of(a)
   shared_area = a.intersection(b).area()
+  prove shared_area == overlap_of(a, b) and a.area() == size_of(a) and b.area() == size_of(b)
   5 * shared_area > 2 * (a.area() + b.area())
 }
 
@@ -61,6 +67,7 @@ fn is_near_copy(a: Rect, b: Rect) -> Bool {
 // center goes first.
 pub fn best_distinct(take crops: List<Crop>, photo: Rect, count: Int) -> List<Crop> {
   proved require count > 0, is_frame(photo), every crop in crops { is_part_of(crop.area, photo) }
+  claim never panics
   claim is_ranked(result, photo)
   claim result.size <= count and (result.size > 0) == ((old crops).size > 0)
   claim every crop in result { (old crops).has(crop) }
@@ -69,8 +76,11 @@ pub fn best_distinct(take crops: List<Crop>, photo: Rect, count: Int) -> List<Cr
 
   sort_best_first(edit crops, photo)
 
+  prove every crop in crops { is_measurable(crop.area) }
+
   var best = List<Crop>()
   for at, crop in crops {
+    invariant every kept in best { is_measurable(kept.area) }
     invariant every kept in best {
       every i in at..crops.size { is_as_good(kept, crops[i], photo) }
     }

@@ -28,9 +28,22 @@ pub spec fn is_part_of(part: Rect, photo: Rect) -> Bool {
   has_pixels(part) and is_within(part, photo)
 }
 
-// Says whether these could be a photograph's bounds.
+// Says whether these could be a photograph's bounds. No slice has room for more pixels.
 pub spec fn is_frame(rect: Rect) -> Bool {
-  rect.left == 0 and rect.top == 0 and 0 < rect.right < 1 << 31 and 0 < rect.bottom < 1 << 31
+  rect.left == 0
+    and rect.top == 0
+    and 0 < rect.right < 1 << 31
+    and 0 < rect.bottom < 1 << 31
+    and rect.right * rect.bottom <= 1 << 54
+}
+
+// Says whether the edges are near enough to 0 that no sum of a few of them overflows.
+pub spec fn is_in_range(rect: Rect) -> Bool {
+  0 <= rect.left <= rect.right <= 1 << 32 and 0 <= rect.top <= rect.bottom <= 1 << 32
+}
+
+pub spec fn is_shape(shape: Shape) -> Bool {
+  0 < shape.width < 1 << 31 and 0 < shape.height < 1 << 31 and shape.min_width >= 0
 }
 
 pub spec fn are_apart(a: Rect, b: Rect) -> Bool {
