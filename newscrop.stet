@@ -5,7 +5,7 @@ import ./src/interest { InterestMap }
 import ./src/photo { Photo, max_side }
 import ./src/ranking { Crop, best_distinct, is_accounted_for, is_ranked }
 import ./src/rect { Rect }
-import ./src/rules { Mark, Shape, has_pixels, is_frame, is_part_of, is_shape, is_within, qualifies }
+import ./src/rules { Mark, Shape, is_frame, is_part_of, is_shape, qualifies }
 import ./src/score { Scorer }
 
 // The answer for one shape. Available crops come best first, and there's at least one.
@@ -21,6 +21,7 @@ export fn choose_crops(image: Photo, shapes: [Shape], marks: [Mark], count: Int)
 
   claim terminates
   claim succeeds == is_well_formed(image, shapes, marks, count)
+  claim if fails problem { is_true_of(problem, image, shapes, marks, count) }
   claim if succeeds {
     result.size == shapes.size
       and every i in 0..shapes.size { is_right(result[i], whole, shapes[i], marks, count) }
@@ -85,22 +86,42 @@ fn choose_for_shape(
   :available(best_distinct(scored, whole, count))
 }
 
-spec fn is_well_formed(image: Photo, shapes: [Shape], marks: [Mark], count: Int) -> Bool {
-  whole = Rect { left: 0, top: 0, right: image.width, bottom: image.height }
+spec fn is_photo(image: Photo) -> Bool {
   0 < image.width < 1 << 31
     and 0 < image.height < 1 << 31
     and image.stride >= 4 * image.width
     and image.pixels.size >= (image.height - 1) * image.stride + 4 * image.width
-    and (every shape in shapes {
-      0 < shape.width < 1 << 31 and 0 < shape.height < 1 << 31 and shape.min_width >= 0
-    })
-    and (every mark in marks { has_pixels(mark.box) and is_within(mark.box, whole) })
+}
+
+spec fn is_well_formed(image: Photo, shapes: [Shape], marks: [Mark], count: Int) -> Bool {
+  whole = Rect { left: 0, top: 0, right: image.width, bottom: image.height }
+  is_photo(image)
+    and (every shape in shapes { is_shape(shape) })
+    and (every mark in marks { is_part_of(mark.box, whole) })
     and count > 0
+}
+
+// A refusal names a part that really is malformed. The Go package indexes its lists by `at`.
+spec fn is_true_of(
+  problem: Problem,
+  image: Photo,
+  shapes: [Shape],
+  marks: [Mark],
+  count: Int,
+) -> Bool {
+  whole = Rect { left: 0, top: 0, right: image.width, bottom: image.height }
+  match problem {
+    :bad_photo => not is_photo(image)
+    :bad_shape(at) => at < shapes.size and not is_shape(shapes[at])
+    :bad_mark(at) => at < marks.size and not is_part_of(marks[at].box, whole)
+    :bad_count => count < 1
+  }
 }
 
 fn check_request(image: Photo, shapes: [Shape], marks: [Mark], count: Int) fails Problem {
   claim never panics
   claim succeeds == is_well_formed(image, shapes, marks, count)
+  claim if fails problem { is_true_of(problem, image, shapes, marks, count) }
 
   if not image.is_valid() { fail :bad_photo }
   for at, shape in shapes {
