@@ -1,5 +1,6 @@
 // Paints small photographs for the tests.
 
+import random
 import ./photo { Photo }
 import ./rect { Rect }
 
@@ -31,6 +32,24 @@ pub fn Canvas.check(edit self, area: Rect) {
       @fill(Rect.at(x, y, 1, 1), [level; 3])
     }
   }
+}
+
+// Paints overlapping patches of any color or texture, so that no two parts are alike.
+pub fn Canvas.scribble(edit self, edit rng: random.Rng) {
+  for patch in 0..12 {
+    area = @random_part(edit rng)
+    if patch % 4 == 0 {
+      @check(area)
+    } else {
+      @fill(area, [u8(rng.below(256)), u8(rng.below(256)), u8(rng.below(256))])
+    }
+  }
+}
+
+pub fn Canvas.random_part(self, edit rng: random.Rng) -> Rect {
+  width = 1 + rng.below(@width)
+  height = 1 + rng.below(@height)
+  Rect.at(rng.below(@width - width + 1), rng.below(@height - height + 1), width, height)
 }
 
 pub fn Canvas.photo(self) -> Photo {

@@ -1,4 +1,7 @@
+import arrays
+import random
 import ./canvas { Canvas, red }
+import ./samples { Small }
 
 const patch = Rect.at(10, 10, 8, 8)
 const far_away = Rect.at(50, 20, 8, 8)
@@ -46,4 +49,75 @@ test "a subject doesn't make its blank surroundings interesting" {
   map = InterestMap(canvas.photo())
   beside = Rect.at(20, 10, 8, 8)
   expect map.interest.sum(beside) <= 2 * beside.area()
+}
+
+// A plain version of the map follows, with no running sums. It has its own copy of each weight, so
+// a change to one has to be made in both places.
+
+// Light, red against green, and yellow against blue.
+type Axes = [Int; 3]
+
+fn axes_of(cell: Cell) -> Axes {
+  [
+    (cell.red + cell.green + cell.blue) / 3,
+    cell.red - cell.green,
+    (cell.red + cell.green) / 2 - cell.blue,
+  ]
+}
+
+fn apart(a: Axes, b: Axes) -> Int {
+  ((a[0] - b[0]).abs() + (a[1] - b[1]).abs() + (a[2] - b[2]).abs()) / 2
+}
+
+// Past the edge of the grid, the nearest cell stands in.
+fn axes_at(grid: Grid, x: Int, y: Int) -> Axes {
+  axes_of(grid.cells[y.clamp(0, grid.rows - 1) * grid.columns + x.clamp(0, grid.columns - 1)])
+}
+
+fn plain_detail(grid: Grid, x: Int, y: Int) -> Int {
+  across = apart(axes_at(grid, x - 1, y), axes_at(grid, x + 1, y))
+  down = apart(axes_at(grid, x, y - 1), axes_at(grid, x, y + 1))
+  grid.cells[y * grid.columns + x].texture + (across + down) / 2
+}
+
+fn plain_contrast(grid: Grid, x: Int, y: Int) -> Int {
+  reach = max(grid.columns, grid.rows).ceil_div(4)
+  var totals = [0; 3], count = 0
+  for other_y in max(y - reach, 0)..min(y + reach + 1, grid.rows) {
+    for other_x in max(x - reach, 0)..min(x + reach + 1, grid.columns) {
+      axes = axes_at(grid, other_x, other_y)
+      for axis in 0..3 { totals[axis] += axes[axis] }
+      count += 1
+    }
+  }
+
+  apart(axes_at(grid, x, y), arrays.map(totals, total => total / count)).pow(2) / 100
+}
+
+fn expect_plain_map(width: Int, height: Int, seed: u64) {
+  var rng = random.new(seed), canvas = Canvas(width, height)
+  canvas.scribble(edit rng)
+  map = InterestMap(canvas.photo())
+  grid = canvas.photo().to_grid(512)
+  details =
+    List.filled_by(grid.cells.size, at => plain_detail(grid, at % grid.columns, at / grid.columns))
+  average = details.sum() / details.size
+
+  expect map.bounds == Rect.at(0, 0, width, height)
+  for at, detail in details {
+    (x, y) = (at % grid.columns, at / grid.columns)
+    size = grid.cell_size
+    cell = Rect.at(x * size, y * size, size, size).intersection(map.bounds)
+    expect map.detail.sum(cell) == max(detail - average, 0) * cell.area()
+    expect map.interest.sum(cell) == (1 + 2 * detail + plain_contrast(grid, x, y)) * cell.area()
+  }
+}
+
+test "a small photograph's map is the plain version's" (width: Small, height: Small, seed: u64) {
+  expect_plain_map(width, height, seed)
+}
+
+test "so is that of a photograph whose cells hold several pixels, and overhang its edges" {
+  (width, height) = each((512, 2), (513, 3), (1025, 7), (7, 1025))
+  expect_plain_map(width, height, each(1, 2))
 }
