@@ -1,5 +1,6 @@
+import random
 import ./canvas { Canvas, red }
-import ./samples { essential, uncut }
+import ./samples { Sketches, Small, essential, marks_in, uncut }
 
 fn scorer_of(canvas: Canvas, marks: [Mark] = []) -> Scorer {
   Scorer(InterestMap(canvas.photo()), marks)
@@ -54,4 +55,96 @@ test "slicing with the top edge is worse than with the bottom one" {
   canvas.check(Rect.at(26, 26, 8, 8))
   scorer = scorer_of(canvas)
   expect scorer.score(Rect.at(20, 30, 20, 20)) < scorer.score(Rect.at(20, 10, 20, 20))
+}
+
+// A plain version of the score follows, which asks what each pixel is worth to the crop. It has its
+// own copy of each weight, so a change to one has to be made in both places.
+
+// Counts the crop's three inner frames that a pixel is in.
+fn frames_around(crop: Rect, x: Int, y: Int) -> Int {
+  from_side = min(x - crop.left, crop.right - 1 - x)
+  from_end = min(y - crop.top, crop.bottom - 1 - y)
+  [1, 2, 3].count(
+    eighths => from_side >= crop.width() * eighths / 8 and from_end >= crop.height() * eighths / 8
+  )
+}
+
+// Counts the crop's edges that pass close to a pixel, with the top one as three.
+fn times_sliced(crop: Rect, photo: Rect, x: Int, y: Int) -> Int {
+  reach = max(photo.right, photo.bottom).ceil_div(128)
+  var times = 0
+  if crop.top <= y < crop.bottom {
+    if crop.left > 0 and -reach <= x - crop.left < reach { times += 1 }
+    if crop.right < photo.right and -reach <= x - crop.right < reach { times += 1 }
+  }
+
+  if crop.left <= x < crop.right {
+    if crop.top > 0 and -reach <= y - crop.top < reach { times += 3 }
+    if crop.bottom < photo.bottom and -reach <= y - crop.bottom < reach { times += 1 }
+  }
+
+  times
+}
+
+// A pixel is in the subject if essential boxes reach as far as it does in all four directions.
+fn is_in_subject(marks: [Mark], x: Int, y: Int) -> Bool {
+  boxes = marks.filter(mark => mark.protection is :essential).map(mark => mark.box)
+  boxes.any(box => box.left <= x)
+    and boxes.any(box => box.right > x)
+    and boxes.any(box => box.top <= y)
+    and boxes.any(box => box.bottom > y)
+}
+
+fn plain_score(map: InterestMap, marks: [Mark], crop: Rect) -> F64 {
+  photo = map.bounds
+  var worth = 0.0, all_interest = 0.0, kept_pixels = 0, subject_pixels = 0, subject_frames = 0
+  for y in 0..photo.bottom {
+    for x in 0..photo.right {
+      pixel = Rect.at(x, y, 1, 1)
+      interest = F64(map.interest.sum(pixel))
+      frames = frames_around(crop, x, y)
+      all_interest += interest
+      worth -= 16.0 * F64(map.detail.sum(pixel) * times_sliced(crop, photo, x, y))
+      if crop.contains(pixel) {
+        worth += interest * (1.0 + 0.5 * F64(frames) / 3.0)
+        kept_pixels += 1
+      }
+
+      if is_in_subject(marks, x, y) {
+        subject_pixels += 1
+        subject_frames += frames
+      }
+    }
+  }
+
+  centering = if subject_pixels == 0 { 0.0 } else { F64(subject_frames) / F64(3 * subject_pixels) }
+  worth / all_interest + 0.2 * centering - 0.6 * F64(kept_pixels) / F64(photo.right * photo.bottom)
+}
+
+fn expect_plain_scores(width: Int, height: Int, marks: [Mark], seed: u64) {
+  var rng = random.new(seed), canvas = Canvas(width, height)
+  canvas.scribble(edit rng)
+  scorer = scorer_of(canvas, marks)
+  map = InterestMap(canvas.photo())
+  for _ in 0..4 {
+    crop = canvas.random_part(edit rng)
+
+    // The score is rounded to a whole millionth.
+    expect (F64(scorer.score(crop)) - 1e6 * plain_score(map, marks, crop)).abs() < 0.501
+  }
+}
+
+test "on a small photograph, any crop gets the plain version's score" (
+  width: Small,
+  height: Small,
+  sketches: Sketches,
+  seed: u64,
+) {
+  expect_plain_scores(width, height, marks_in(width, height, sketches), seed)
+}
+
+test "it does too where slicing reaches several pixels, and edges run through cells" {
+  (width, height) = each((128, 20), (129, 20), (640, 17), (17, 641))
+  marks = [essential(2, 9, 3, 4), uncut(0, 0, 17, 2), essential(9, 5, 6, 3)]
+  expect_plain_scores(width, height, marks, each(1, 2))
 }
