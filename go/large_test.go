@@ -18,6 +18,23 @@ func TestAHundredMegapixels(t *testing.T) {
 	}
 }
 
+// The square is 4,000 pixels wide and slides by 125, so it can get within 63 of any center.
+func TestASubjectIsCenteredOnAPhotoOfRealSize(t *testing.T) {
+	photo := image.NewRGBA(image.Rect(0, 0, 6000, 4000))
+	for center := 2000; center <= 4000; center += 190 {
+		subject := image.Rect(center-1000, 1000, center+1000, 3000)
+		request := Request{
+			Shapes:    []Shape{{Width: 1, Height: 1, MinWidth: 4000}},
+			Essential: []image.Rectangle{subject},
+			Count:     1,
+		}
+		area := mustChoose(t, photo, request)[0].Crops[0].Area
+		if off := area.Min.X + 2000 - center; off < -63 || off > 63 {
+			t.Errorf("%v is %d pixels off the center of %v", area, off, subject)
+		}
+	}
+}
+
 func TestVeryThinPhotos(t *testing.T) {
 	rng := rand.New(rand.NewSource(3))
 	for _, bounds := range []image.Rectangle{image.Rect(0, 0, 3_000_000, 1), image.Rect(0, 0, 1, 3_000_000)} {

@@ -7,6 +7,7 @@ import (
 	"image/draw"
 	"math/rand"
 	"reflect"
+	"slices"
 	"strings"
 	"sync"
 	"testing"
@@ -33,6 +34,8 @@ func randomBoxes(rng *rand.Rand, bounds image.Rectangle, count, maxSide int) []i
 	return boxes
 }
 
+func pixels(area image.Rectangle) int { return area.Dx() * area.Dy() }
+
 // mustChoose also checks every crop against SPEC.md's rules, with Go's own geometry.
 func mustChoose(t testing.TB, photo image.Image, request Request) []Choice {
 	t.Helper()
@@ -45,8 +48,14 @@ func mustChoose(t testing.TB, photo image.Image, request Request) []Choice {
 		if choice.Shape != shape || len(choice.Crops) > request.Count {
 			t.Errorf("asked for %d of %v, and got %v", request.Count, shape, choice)
 		}
-		for _, crop := range choice.Crops {
+		for at, crop := range choice.Crops {
 			area := crop.Area
+			for _, earlier := range choice.Crops[:at] {
+				shared := pixels(area.Intersect(earlier.Area))
+				if earlier.Score < crop.Score || 3*shared > 2*(pixels(area)+pixels(earlier.Area)-shared) {
+					t.Errorf("%v is better than %v, or a near copy of it", crop, earlier)
+				}
+			}
 			if area.Empty() || !area.In(photo.Bounds()) {
 				t.Errorf("%v isn't a part of the photograph", area)
 			}
@@ -85,6 +94,77 @@ func TestRulesHoldOnRandomRequests(t *testing.T) {
 	}
 	if seen[true] < 100 || seen[false] < 50 {
 		t.Errorf("the requests were too one-sided to show much: %v", seen)
+	}
+}
+
+// anyCropQualifies tries every size and position.
+func anyCropQualifies(bounds image.Rectangle, shape Shape, request Request) bool {
+	for width := max(shape.MinWidth, 1); width <= bounds.Dx(); width++ {
+		if width*shape.Height%shape.Width != 0 {
+			continue
+		}
+		for i := range pixels(bounds) {
+			corner := bounds.Min.Add(image.Pt(i%bounds.Dx(), i/bounds.Dx()))
+			area := image.Rect(0, 0, width, width*shape.Height/shape.Width).Add(corner)
+			isLost := func(box image.Rectangle) bool { return !box.In(area) }
+			isCut := func(box image.Rectangle) bool { return box.Overlaps(area) && !box.In(area) }
+			if area.In(bounds) && !slices.ContainsFunc(request.Essential, isLost) && !slices.ContainsFunc(request.Uncut, isCut) {
+				return true
+			}
+		}
+	}
+	return false
+}
+
+// A request that got stricter on its way to the library would still pass mustChoose.
+func TestAShapeIsUnavailableOnlyIfNoCropQualifies(t *testing.T) {
+	rng := rand.New(rand.NewSource(6))
+	seen := map[bool]int{}
+	for range 1000 {
+		bounds := image.Rect(0, 0, 1+rng.Intn(16), 1+rng.Intn(16)).Add(image.Pt(rng.Intn(99)-50, rng.Intn(99)-50))
+		shape := Shape{1 + rng.Intn(3), 1 + rng.Intn(3), rng.Intn(6)}
+		request := Request{
+			Shapes:    []Shape{shape},
+			Essential: randomBoxes(rng, bounds, rng.Intn(3), 4),
+			Uncut:     randomBoxes(rng, bounds, rng.Intn(5), 8),
+			Count:     1,
+		}
+		want := anyCropQualifies(bounds, shape, request)
+		if got := mustChoose(t, image.NewRGBA(bounds), request)[0].Available(); got != want {
+			t.Errorf("%+v in %v: got available %v, want %v", request, bounds, got, want)
+		}
+		seen[want]++
+	}
+	if seen[true] < 200 || seen[false] < 200 {
+		t.Errorf("the requests were too one-sided to show much: %v", seen)
+	}
+}
+
+func TestALongListIsFilled(t *testing.T) {
+	photo := image.NewRGBA(image.Rect(0, 0, 3000, 2000))
+	for _, count := range []int{1, 6, 100} {
+		choices := mustChoose(t, photo, Request{Shapes: []Shape{{Width: 1, Height: 3}}, Count: count})
+		if got := len(choices[0].Crops); got != count {
+			t.Errorf("asked for %d crops, and got %d", count, got)
+		}
+	}
+}
+
+func TestWhatIsTransparentCountsAsBlack(t *testing.T) {
+	bounds, hole := image.Rect(0, 0, 300, 100), image.Rect(220, 40, 240, 60)
+	choose := func(photo draw.Image, inHole color.Color) []Choice {
+		paint(photo, bounds, color.White)
+		for i := range pixels(hole) {
+			photo.Set(hole.Min.X+i%hole.Dx(), hole.Min.Y+i/hole.Dx(), inHole)
+		}
+		return mustChoose(t, photo, Request{Shapes: deskShapes, Count: 2})
+	}
+
+	want := choose(image.NewRGBA(bounds), color.Black)
+	for _, photo := range []draw.Image{image.NewRGBA(bounds), image.NewNRGBA(bounds)} {
+		if got := choose(photo, color.NRGBA{R: 255, G: 255, B: 255}); !reflect.DeepEqual(got, want) {
+			t.Errorf("%T: got %v, want %v", photo, got, want)
+		}
 	}
 }
 

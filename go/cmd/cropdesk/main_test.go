@@ -6,6 +6,7 @@ import (
 	"image/draw"
 	"image/jpeg"
 	"os"
+	"os/exec"
 	"path/filepath"
 	"strings"
 	"testing"
@@ -50,6 +51,20 @@ func TestPrintsAndSavesCrops(t *testing.T) {
 	patch := color.GrayModel.Convert(crop.At(216-150, 56)).(color.Gray)
 	if crop.Bounds() != image.Rect(0, 0, 120, 120) || patch.Y < 250 {
 		t.Errorf("the saved crop is %v, with %v where the patch should be", crop.Bounds(), patch)
+	}
+}
+
+// This is the one test on a real photograph, and the one that sees exact scores arrive in Go.
+func TestTheExampleInTheReadme(t *testing.T) {
+	root, err := exec.Command("go", "env", "GOROOT").Output()
+	if err != nil {
+		t.Fatal(err)
+	}
+	photo := filepath.Join(strings.TrimSpace(string(root)), "src/image/testdata/video-001.png")
+	status, stdout, stderr := cropdesk("-count", "1", "-essential", "112,10,24,30", "-uncut", "14,15,26,26", photo)
+	want := "3:1 #1 9,5,141,47 score 75953\n1:1 #1 47,0,103,103 score 424190\n1:3 #1 107,1,34,102 score 157293\n"
+	if status != 0 || stdout != want {
+		t.Errorf("got status %d, %q and %q", status, stdout, stderr)
 	}
 }
 
