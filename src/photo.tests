@@ -47,15 +47,9 @@ fn plain_cell(photo: Photo, area: Rect) -> Cell {
   Cell { red: red / count, green: green / count, blue: blue / count, texture: texture / count }
 }
 
-test "each cell has the means of its own pixels" (
-  width: Small,
-  height: Small,
-  padding: Term,
-  max_cells: Small,
-  seed: u64,
-) {
+fn expect_plain_grid(width: Int, height: Int, padding: Int, max_cells: Int, seed: u64) {
   var rng = random.new(seed)
-  stride = 4 * width + padding - 1
+  stride = 4 * width + padding
   pixels = List.filled_by((height - 1) * stride + 4 * width, _ => u8(rng.below(256)))
   photo = Photo { pixels, width, height, stride }
 
@@ -68,4 +62,20 @@ test "each cell has the means of its own pixels" (
     area = Rect.at(at % grid.columns * size, at / grid.columns * size, size, size)
     expect cell == plain_cell(photo, area.intersection(photo.bounds()))
   }
+}
+
+test "each cell has the means of its own pixels" (
+  width: Small,
+  height: Small,
+  padding: Term,
+  max_cells: Small,
+  seed: u64,
+) {
+  expect_plain_grid(width, height, padding - 1, max_cells, seed)
+}
+
+// The first has the cells of a 100-megapixel photograph. The last has sums that outgrow 16 bits.
+test "so does a large cell" {
+  (width, height, max_cells) = each((239, 60, 10), (70, 1100, 1))
+  expect_plain_grid(width, height, 8, max_cells, 1)
 }
