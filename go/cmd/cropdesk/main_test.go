@@ -1,6 +1,7 @@
 package main
 
 import (
+	"fmt"
 	"image"
 	"image/color"
 	"image/draw"
@@ -51,6 +52,32 @@ func TestPrintsAndSavesCrops(t *testing.T) {
 	patch := color.GrayModel.Convert(crop.At(216-150, 56)).(color.Gray)
 	if crop.Bounds() != image.Rect(0, 0, 120, 120) || patch.Y < 250 {
 		t.Errorf("the saved crop is %v, with %v where the patch should be", crop.Bounds(), patch)
+	}
+}
+
+// This runs the built command, since the tests' own import of image/jpeg would hide a missing one.
+func TestTheBuiltCommandSavesEachCropThatItPrints(t *testing.T) {
+	folder := t.TempDir()
+	output, err := exec.Command("go", "run", ".", "-out", folder, writePhoto(t)).CombinedOutput()
+	lines := strings.Split(strings.TrimSpace(string(output)), "\n")
+	if err != nil || len(lines) != 9 {
+		t.Fatalf("got %q and error %v, want three crops of three shapes", output, err)
+	}
+
+	for _, line := range lines {
+		var shape, corner, size image.Point
+		var rank int
+		_, err := fmt.Sscanf(line, "%d:%d #%d %d,%d,%d,%d", &shape.X, &shape.Y, &rank, &corner.X, &corner.Y, &size.X, &size.Y)
+		if err != nil {
+			t.Fatalf("%q: %v", line, err)
+		}
+		crop, err := load(filepath.Join(folder, fmt.Sprintf("%dx%d-%d.png", shape.X, shape.Y, rank)))
+		if err != nil {
+			t.Fatalf("%q: %v", line, err)
+		}
+		if crop.Bounds().Size() != size {
+			t.Errorf("%q was saved as %v", line, crop.Bounds())
+		}
 	}
 }
 
