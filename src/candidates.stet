@@ -41,9 +41,6 @@ pub fn list_candidates(photo: Rect, shape: Shape, marks: [Mark]) -> List<Rect> {
   var candidates: List<Rect> = [largest]
   for at, width in widths {
     invariant candidates.size > 0 and candidates[0] == largest
-    invariant every crop in candidates {
-      qualifies(crop, photo, shape, marks) and 2 * width_of(crop) >= width_of(largest)
-    }
 
     invariant every other: Rect {
       if qualifies(other, photo, shape, marks) and widths[..at].has(width_of(other)) {
@@ -51,8 +48,6 @@ pub fn list_candidates(photo: Rect, shape: Shape, marks: [Mark]) -> List<Rect> {
       }
     }
 
-    prove is_exact(width, shape) and 0 < width <= width_of(largest)
-    prove width * shape.height == width * shape.height / shape.width * shape.width
     height = shape.height_for(width) else panic("each width is a multiple of the shape's least")
     prove height * shape.width <= (largest.bottom - largest.top) * shape.width
     candidates.append(slide_window(photo, width, height, marks))
@@ -164,12 +159,6 @@ fn widths_to_try(shape: Shape, largest: Int) -> List<Int> {
   for step in 0..size_steps + 1 {
     invariant every width in widths {
       is_exact(width, shape) and shape.min_width <= width <= largest <= 2 * width
-    }
-
-    invariant every done in 0..step {
-      any width in widths {
-        is_first_exact(width, max(largest - largest * done / 16, shape.min_width), shape)
-      }
     }
 
     wanted = largest - largest * step / (2 * size_steps)

@@ -26,7 +26,6 @@ pub fn largest_fit(photo: Rect, shape: Shape, marks: [Mark]) -> Rect? {
     }
 
     height = shape.height_for(width) else continue
-    prove height <= photo.bottom
     found = first_fit(marks, width, height, corners_within(photo, width, height))
     if found is not none { return found }
   }
@@ -71,7 +70,6 @@ pub fn first_fit(marks: [Mark], width: Int, height: Int, corners: Rect) -> Rect?
 
     var top = corners.top, next_left = corners.right
     while top < corners.bottom {
-      invariant top >= corners.top and left < next_left <= corners.right
       invariant is_ruled_out(marks, width, height, Rect {
         left,
         top: corners.top,

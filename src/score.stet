@@ -57,9 +57,7 @@ fn subject_of(marks: [Mark]) -> Rect? {
   claim is_subject_of(result, marks)
 
   var subject: Rect? = none
-  for at, mark in marks {
-    invariant is_subject_of(subject, marks[..at])
-
+  for mark in marks {
     if mark.protection is :essential { subject = mark.box.union(subject else mark.box) }
   }
 

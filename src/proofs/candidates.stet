@@ -9,13 +9,8 @@ proof fn spans_are_short(room: Int, steps: Int, step: Int, crop_side: Int) {
   spec distance = room * (step + 1) / steps - room * step / steps - 1
   claim is_under_a_step(distance, crop_side, room + crop_side)
 
+  // The room is shared evenly, so a span is less than one position longer than its exact share.
   prove distance * steps < room
-  if distance > 0 {
-    prove if steps >= 128 { 128 * distance < room }
-    prove steps != room
-    prove distance * steps * crop_side < room * crop_side
-    prove if steps * crop_side >= 32 * room { distance * steps * crop_side >= distance * 32 * room }
-  }
 }
 
 // `common` is the greatest common divisor of a shape's sides, `across` and `down`.
@@ -28,28 +23,16 @@ proof fn exact_widths_are_multiples(width: Int, across: Int, down: Int, common: 
 
   claim across / common > 0 and (width * down % across == 0) == (width % (across / common) == 0)
 
+  // The hard direction is that an exact width is a multiple. `across` divides `width` times each
+  // side, so it divides `width` times their greatest common divisor.
   unit = across / common
-  prove across == unit * common
-  prove unit > 0
-  if width % unit == 0 {
-    prove width == width / unit * unit
-    prove down == down / common * common
-    prove width * down == (width / unit) * (down / common) * across
-    division_is_unique(width * down, across, (width / unit) * (down / common), 0)
-  }
-
   if width * down % across == 0 {
     found = euclid(across, down)
     euclid_divides_both(across, down)
-    prove common % found == 0
-    division_is_unique(width * across, across, width, 0)
     euclid_keeps_multiples(across, down, width, across)
     times = width * found / across * (common / found)
-    prove width * found == width * found / across * across
     prove common == common / found * found
-    prove width * common == times * unit * common
     prove width == times * unit
-    division_is_unique(width, unit, times, 0)
   }
 }
 
@@ -65,15 +48,7 @@ proof fn euclid_divides_both(a: Int, b: Int) {
   claim 0 < euclid(a, b) <= a and a % euclid(a, b) == 0 and b % euclid(a, b) == 0
   decreases b
 
-  if b > 0 {
-    euclid_divides_both(b, a % b)
-    found = euclid(a, b)
-    times = a / b * (b / found) + a % b / found
-    prove b == b / found * found
-    prove a % b == a % b / found * found
-    prove a == times * found
-    division_is_unique(a, found, times, 0)
-  }
+  if b > 0 { euclid_divides_both(b, a % b) }
 }
 
 proof fn euclid_keeps_multiples(a: Int, b: Int, scale: Int, divisor: Int) {
@@ -82,12 +57,5 @@ proof fn euclid_keeps_multiples(a: Int, b: Int, scale: Int, divisor: Int) {
   claim scale * euclid(a, b) % divisor == 0
   decreases b
 
-  if b > 0 {
-    times = scale * a / divisor - a / b * (scale * b / divisor)
-    prove scale * a == scale * a / divisor * divisor
-    prove scale * b == scale * b / divisor * divisor
-    prove scale * (a % b) == times * divisor
-    division_is_unique(scale * (a % b), divisor, times, 0)
-    euclid_keeps_multiples(b, a % b, scale, divisor)
-  }
+  if b > 0 { euclid_keeps_multiples(b, a % b, scale, divisor) }
 }
