@@ -150,6 +150,19 @@ func TestALongListIsFilled(t *testing.T) {
 	}
 }
 
+// (0,0)-(900,600) qualifies and is distinct from all five, but it's under half the largest width.
+func TestAListIsLeftShortRatherThanFilledWithSmallCrops(t *testing.T) {
+	request := Request{
+		Shapes:    []Shape{{Width: 3, Height: 2}},
+		Essential: []image.Rectangle{image.Rect(100, 100, 200, 200)},
+		Count:     10,
+	}
+	crops := mustChoose(t, image.NewRGBA(image.Rect(0, 0, 3000, 2000)), request)[0].Crops
+	if len(crops) != 5 || slices.ContainsFunc(crops, func(crop Crop) bool { return crop.Area.Dx() < 1500 }) {
+		t.Errorf("got %v, want five crops at least 1500 wide", crops)
+	}
+}
+
 func TestWhatIsTransparentCountsAsBlack(t *testing.T) {
 	bounds, hole := image.Rect(0, 0, 300, 100), image.Rect(220, 40, 240, 60)
 	choose := func(photo draw.Image, inHole color.Color) []Choice {
