@@ -11,7 +11,7 @@
 
 ## Rules that must always hold
 1. Every crop lies inside the photograph.
-2. Every crop has exactly the proportions that I asked for, with no rounding.
+2. Every crop has exactly the proportions that I asked for, with no rounding, and at least the width.
 3. Nothing that I marked as essential is missing from any crop.
 4. A box that I marked not to be cut is wholly in a crop or wholly out of it.
 5. A shape is reported as unavailable when no crop of it could keep those rules, and only then.

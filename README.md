@@ -55,25 +55,43 @@ that overlap across the whole picture are the slow case: 0.5 s for 200 of them, 
 It doesn't recognize faces, so a bold sign can outscore one that isn't marked.
 
 ## What's proved
-These hold for every call of `choose_crops`, the function behind `Choose`, that ends in an answer or
-a refusal:
+Every call of `choose_crops`, the function behind `Choose`, comes to an end. These hold for each one
+that ends in an answer or a refusal:
 - Every crop lies inside the photograph, has exactly the requested proportions, and is at least as
   wide as you asked.
 - Every crop contains every essential box, and has each uncut box wholly in or wholly out.
 - A shape is unavailable exactly when no rectangle at all, of any size or position, keeps those
   rules. Otherwise it gets at least one crop, and no more than you asked for.
-- A shape's crops are in order of score, and no two share more than two thirds of the area that
-  they cover together.
-- A request is refused exactly when its photograph, a shape, a box or its count is malformed.
+- A shape's crops are in order of score, with ties going to the one nearest the center. No two share
+  more than two thirds of the area that they cover together.
+- They're the best of the windows tried. A window is passed over only for a near copy that ranks as
+  high, or because the list is full of crops that do. So a list is short only if every window left
+  is a near copy of a crop in it.
+- The windows include the largest size that qualifies, and each sixteenth less down to half of it,
+  widened as little as the shape needs. None is under half.
+- At each of those sizes, every crop that qualifies has a window less than a step away, across and
+  down. A step is a 32nd of the crop's side, or a 128th of the room that it has to move in, if
+  that's more.
+- A crop's score is the one that the scorer gives it, for your photograph and your boxes. The scorer
+  is given the smallest box around all the essential ones to center. How it works out a score from
+  those is only tested.
+- A request is refused exactly when its photograph, a shape, a box or its count is malformed, and
+  the refusal names a part that is.
 
-The last step is also proved to pass over a window only for a near copy that scores as well, or for
-a full list that all do.
+Checking the request, finding the windows and ranking them are also proved never to overflow or
+panic. The proofs stop at `choose_crops`, and don't cover its time or running out of memory.
+
+"Best" means the best of the windows tried, and not of all rectangles. A smaller crop, or one
+between two steps, may score higher or be distinct from all that you get.
 
 ## What's only tested, or checked as it runs
-- Reading the pixels and the running sums are tested against plain versions.
-- The interest map, the scores and which windows are tried are tested on painted scenes. The weights
-  were set by eye. "Best" means the best of the windows tried, and not of all rectangles.
-- The Go package and cropdesk are tested, including coordinates, errors, calls from many goroutines
-  and a photograph of 100 megapixels. `go test ./...` in go/ runs those tests.
-- Indexes and overflow are checked as the library runs. If a check failed, `Choose` would return an
-  error.
+- Reading the pixels, the running sums, the interest map and the score are each tested against a
+  plain version. Those versions have their own copies of the weights, so tune both together.
+- That high scores go to good crops is tested on painted scenes. The weights were set by eye.
+- That windows start flush with each edge and at the center is tested.
+- The Go package and cropdesk are tested, including coordinates, errors, availability against a
+  search of every rectangle, calls from many goroutines, a photograph of 100 megapixels and the
+  cropdesk example above. `go test ./...` in go/ runs those tests. No test checks that a call frees
+  its memory.
+- In reading the pixels, mapping interest and scoring, indexes and overflow are checked as the
+  library runs. If a check failed, `Choose` would return an error.
