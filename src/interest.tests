@@ -1,4 +1,3 @@
-import arrays
 import random
 import ./canvas { Canvas, red }
 import ./samples { Small }
@@ -91,7 +90,8 @@ fn plain_contrast(grid: Grid, x: Int, y: Int) -> Int {
     }
   }
 
-  apart(axes_at(grid, x, y), arrays.map(totals, total => total / count)).pow(2) / 100
+  mean = [totals[0] / count, totals[1] / count, totals[2] / count]
+  apart(axes_at(grid, x, y), mean).pow(2) / 100
 }
 
 fn expect_plain_map(width: Int, height: Int, seed: u64) {
