@@ -132,3 +132,10 @@ test "several essential boxes are centered together, in any order and whatever i
   crop = best(Canvas(120, 40), Shape { ..square, min_width: 40 }, each(marks, marks.reversed()))
   expect crop == Rect.at(58, 0, 40, 40)
 }
+
+test "a panorama's strip holds the one subject, which has room to spare in it" {
+  subject = Rect.at(1479, 104, 42, 42)
+  var canvas = Canvas(3000, 250)
+  canvas.fill(subject, red)
+  expect best(canvas, strip).contains(subject)
+}
