@@ -139,3 +139,41 @@ test "a panorama's strip holds the one subject, which has room to spare in it" {
   canvas.fill(subject, red)
   expect best(canvas, strip).contains(subject)
 }
+
+type ShortSide = Int where 128 <= it <= 200
+type Percent = Int where 25 <= it <= 150
+
+// A photograph that's from 1 to 12 times as long as it's short, and is plain but for one subject.
+// The subject's sides are percentages of the shorter side of the shape's largest crop.
+data Scene { short: ShortSide, times: Small, is_upright: Bool, across: Percent, down: Percent }
+
+test "the best crop shows a lone subject, and all of one that's at most half its size" (
+  scene: Scene,
+  seed: u64,
+) {
+  set_time_limit(120s)
+  var rng = random.new(seed)
+  shape = [banner, square, strip][rng.below(3)]
+  long = scene.short * scene.times
+  (width, height) = if scene.is_upright { (scene.short, long) } else { (long, scene.short) }
+  unit = min(width / shape.width, height / shape.height)
+
+  // Anything over half of the photograph each way would be its background.
+  across = min(unit * scene.across / 100, width / 2)
+  down = min(unit * scene.down / 100, height / 2)
+  subject = Rect.at(rng.below(width - across + 1), rng.below(height - down + 1), across, down)
+  var canvas = Canvas(width, height)
+  if rng.below(2) == 0 { canvas.fill(subject, red) } else { canvas.check(subject) }
+
+  crop = best(canvas, shape)
+  expect not crop.intersection(subject).is_empty()
+  if scene.across <= 50 and scene.down <= 50 { expect crop.contains(subject) }
+}
+
+test "a crop that boxes keep small holds its subject too" {
+  subject = Rect.at(713, 300, 24, 24)
+  var canvas = Canvas(1500, 1000)
+  if each(true, false) { canvas.fill(subject, red) } else { canvas.check(subject) }
+  walls = [uncut(0, 0, 700, 1000), uncut(750, 0, 750, 1000)]
+  expect best(canvas, square, walls).contains(subject)
+}
