@@ -29,6 +29,10 @@
   wide is at most 992 wide, and 1001:1000 is unavailable there.
 - A box that only touches a crop's edge from outside is wholly out.
 - The box that a crop tries to center is the smallest one around all the essential boxes.
+- An edge slices the detail that's within a 128th of the photograph's longer side from it, or a 32nd
+  of the crop's own side if that's less, and always the pixel beside it.
+- A crop whose side is under about a 40th of the photograph's longer one is placed coarsely, and may
+  miss a subject that isn't marked.
 - An uncut box changes no crop's score. It only rules out those that would cut it.
 - Boxes that contradict each other make shapes unavailable, and aren't an error.
 - A request is refused for an empty photograph or box, a side of a photograph or a shape that isn't

@@ -17,9 +17,9 @@ go build -o ../tmp/cropdesk ./cmd/cropdesk
 cropdesk is a small caller that takes any JPEG or PNG. Here it gets a picture of two speakers that
 comes with Go, and a box for each face. It prints each crop as X,Y,W,H, and saves it in tmp/crops:
 ```text
-3:1 #1 9,5,141,47 score 75953
+3:1 #1 0,10,150,50 score 112126
 1:1 #1 47,0,103,103 score 424190
-1:3 #1 107,1,34,102 score 157293
+1:3 #1 108,1,34,102 score 218557
 ```
 
 ## Call it from Go
@@ -87,7 +87,8 @@ between two steps, may score higher or be distinct from all that you get.
 ## What's only tested, or checked as it runs
 - Reading the pixels, the running sums, the interest map and the score are each tested against a
   plain version. Those versions have their own copies of the weights, so tune both together.
-- That high scores go to good crops is tested on painted scenes. The weights were set by eye.
+- That high scores go to good crops is tested on painted scenes, including that the best crop shows
+  a lone subject in photographs of up to 12:1. The weights were set by eye.
 - That windows start flush with each edge and at the center is tested.
 - The Go package and cropdesk are tested, including coordinates, errors, availability against a
   search of every rectangle, calls from many goroutines, a photograph of 100 megapixels and the

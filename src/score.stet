@@ -29,6 +29,10 @@ const frame_margins = [1, 2, 3]
 // Detail is sliced if it's within this fraction of the photograph's longer side from an edge.
 const slice_divisor = 128
 
+// But it has to be within this fraction of the crop's own side too. Otherwise the edges of a narrow
+// crop would charge for the subject in its middle, and an empty crop would score higher.
+const crop_slice_divisor = 32
+
 pub type Scorer { map: InterestMap, total_interest: Int, slice_reach: Int, subject: Rect? }
 
 pub fn Scorer.new(take map: InterestMap, marks: [Mark]) -> Scorer {
@@ -95,18 +99,22 @@ fn Scorer.sliced_detail(self, crop: Rect) -> Int {
   bounds = @map.bounds
   var detail = 0
   for x in [crop.left, crop.right] {
-    strip = Rect { ..crop, left: x, right: x }.grown_by(@slice_reach, 0)
+    strip = Rect { ..crop, left: x, right: x }.grown_by(@reach_within(crop.width()), 0)
     if bounds.left < x < bounds.right { detail += @map.detail.sum(strip.intersection(bounds)) }
   }
 
   for (y, factor) in [(crop.top, top_edge_factor), (crop.bottom, 1)] {
-    strip = Rect { ..crop, top: y, bottom: y }.grown_by(0, @slice_reach)
+    strip = Rect { ..crop, top: y, bottom: y }.grown_by(0, @reach_within(crop.height()))
     if bounds.top < y < bounds.bottom {
       detail += factor * @map.detail.sum(strip.intersection(bounds))
     }
   }
 
   detail
+}
+
+fn Scorer.reach_within(self, crop_side: Int) -> Int {
+  (crop_side / crop_slice_divisor).clamp(1, @slice_reach)
 }
 
 fn share(part: Int, whole: Int) -> F64 { F64(part) / F64(whole) }

@@ -57,6 +57,16 @@ test "slicing with the top edge is worse than with the bottom one" {
   expect scorer.score(Rect.at(20, 30, 20, 20)) < scorer.score(Rect.at(20, 10, 20, 20))
 }
 
+fn reach_in_640_pixels(crop_side: Int) -> Int { scorer_of(Canvas(640, 2)).reach_within(crop_side) }
+
+test reach_in_640_pixels {
+  1   => 1
+  63  => 1
+  64  => 2
+  160 => 5
+  640 => 5  // A 128th of the photograph is the most.
+}
+
 // A plain version of the score follows, which asks what each pixel is worth to the crop. It has its
 // own copy of each weight, so a change to one has to be made in both places.
 
@@ -72,15 +82,17 @@ fn frames_around(crop: Rect, x: Int, y: Int) -> Int {
 // Counts the crop's edges that pass close to a pixel, with the top one as three.
 fn times_sliced(crop: Rect, photo: Rect, x: Int, y: Int) -> Int {
   reach = max(photo.right, photo.bottom).ceil_div(128)
+  across = min(reach, max(crop.width() / 32, 1))
+  down = min(reach, max(crop.height() / 32, 1))
   var times = 0
   if crop.top <= y < crop.bottom {
-    if crop.left > 0 and -reach <= x - crop.left < reach { times += 1 }
-    if crop.right < photo.right and -reach <= x - crop.right < reach { times += 1 }
+    if crop.left > 0 and -across <= x - crop.left < across { times += 1 }
+    if crop.right < photo.right and -across <= x - crop.right < across { times += 1 }
   }
 
   if crop.left <= x < crop.right {
-    if crop.top > 0 and -reach <= y - crop.top < reach { times += 3 }
-    if crop.bottom < photo.bottom and -reach <= y - crop.bottom < reach { times += 1 }
+    if crop.top > 0 and -down <= y - crop.top < down { times += 3 }
+    if crop.bottom < photo.bottom and -down <= y - crop.bottom < down { times += 1 }
   }
 
   times

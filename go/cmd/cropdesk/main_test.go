@@ -89,7 +89,7 @@ func TestTheExampleInTheReadme(t *testing.T) {
 	}
 	photo := filepath.Join(strings.TrimSpace(string(root)), "src/image/testdata/video-001.png")
 	status, stdout, stderr := cropdesk("-count", "1", "-essential", "112,10,24,30", "-uncut", "14,15,26,26", photo)
-	want := "3:1 #1 9,5,141,47 score 75953\n1:1 #1 47,0,103,103 score 424190\n1:3 #1 107,1,34,102 score 157293\n"
+	want := "3:1 #1 0,10,150,50 score 112126\n1:1 #1 47,0,103,103 score 424190\n1:3 #1 108,1,34,102 score 218557\n"
 	if status != 0 || stdout != want {
 		t.Errorf("got status %d, %q and %q", status, stdout, stderr)
 	}
