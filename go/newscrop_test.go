@@ -210,6 +210,7 @@ func TestBadRequestsAreRefused(t *testing.T) {
 	}{
 		{&image.RGBA{}, Request{Count: 1}, ErrPhoto, ""},
 		{short, Request{Count: 1}, ErrPhoto, ""},
+		{&image.Gray{Pix: make([]byte, 80), Stride: 9, Rect: image.Rect(0, 0, 9, 9)}, Request{Count: 1}, ErrPhoto, ""},
 		{photo, Request{Shapes: deskShapes}, ErrCount, ""},
 		{photo, Request{Shapes: []Shape{{1, 1, 0}, {7, 0, 0}}, Count: 1}, ErrShape, "Width:7"},
 		{photo, Request{Essential: outside, Uncut: good, Count: 1}, ErrBox, "essential box (9,10)-(20,20)"},
