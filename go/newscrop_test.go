@@ -2,9 +2,11 @@ package newscrop
 
 import (
 	"errors"
+	"fmt"
 	"image"
 	"image/color"
 	"image/draw"
+	"math"
 	"math/rand"
 	"reflect"
 	"slices"
@@ -221,6 +223,52 @@ func TestBadRequestsAreRefused(t *testing.T) {
 		}
 	}
 	mustChoose(t, photo, Request{Count: 1})
+}
+
+// photosOfEachKind returns photographs that have pixels for 8 by 8, and say that they have `bounds`.
+func photosOfEachKind(bounds image.Rectangle) []image.Image {
+	pix := func(bytesEach int) []byte { return make([]byte, 64*bytesEach) }
+	return []image.Image{
+		&image.RGBA{Pix: pix(4), Stride: 32, Rect: bounds},
+		&image.NRGBA{Pix: pix(4), Stride: 32, Rect: bounds},
+		&image.RGBA64{Pix: pix(8), Stride: 64, Rect: bounds},
+		&image.CMYK{Pix: pix(4), Stride: 32, Rect: bounds},
+		&image.Gray{Pix: pix(1), Stride: 8, Rect: bounds},
+		&image.Paletted{Pix: pix(1), Stride: 8, Rect: bounds, Palette: color.Palette{color.Black}},
+		&image.YCbCr{Y: pix(1), Cb: pix(1), Cr: pix(1), YStride: 8, CStride: 8, Rect: bounds},
+	}
+}
+
+func TestEachKindOfPhotoIsRefusedIfItCannotBeRead(t *testing.T) {
+	request := Request{Shapes: deskShapes, Count: 1}
+	bad := []image.Image{nil, image.Black}
+	for _, photo := range photosOfEachKind(image.Rect(0, 0, 8, 8)) {
+		mustChoose(t, photo, request)
+		bad = append(bad, reflect.Zero(reflect.TypeOf(photo)).Interface().(image.Image))
+	}
+	for _, bounds := range []image.Rectangle{
+		image.Rect(0, 0, 8, 0),
+		image.Rect(0, 0, 8, 9),
+		image.Rect(0, 0, 9, 8),
+		image.Rect(math.MinInt, 0, math.MaxInt, 8),
+		{Min: image.Pt(8, 8)},
+		{Min: image.Pt(math.MaxInt-3, 0), Max: image.Pt(math.MinInt+4, 8)}, // Its width wraps to 8.
+	} {
+		bad = append(bad, photosOfEachKind(bounds)...)
+	}
+
+	for _, photo := range bad {
+		t.Run(fmt.Sprintf("%T", photo), func(t *testing.T) {
+			defer func() {
+				if reason := recover(); reason != nil {
+					t.Errorf("panicked: %v", reason)
+				}
+			}()
+			if choices, err := Choose(photo, request); !errors.Is(err, ErrPhoto) {
+				t.Errorf("got %v and error %v, want ErrPhoto", choices, err)
+			}
+		})
+	}
 }
 
 func TestGoroutinesCanShareAPhoto(t *testing.T) {
