@@ -36,7 +36,8 @@
 - An uncut box changes no crop's score. It only rules out those that would cut it.
 - Boxes that contradict each other make shapes unavailable, and aren't an error.
 - A request is refused for an empty photograph or box, a side of a photograph or a shape that isn't
-  from 1 to 2,147,483,647, a negative least width, or a count below 1.
+  from 1 to 2,147,483,647, a negative least width, or a count below 1. So is a Go image that's nil,
+  or that panics when its pixels are read.
 - A shape gets fewer crops than were asked for only if every other window that was tried is a near
   copy of a crop that it got. A crop that isn't among the windows, such as one below half the width
   of the largest, isn't offered even if it qualifies and is distinct.

@@ -4,6 +4,7 @@ package newscrop
 
 import (
 	"errors"
+	"fmt"
 	"image"
 	"image/draw"
 )
@@ -61,10 +62,29 @@ var (
 //
 // An *image.RGBA is read in place, and any other kind of image is first copied into one.
 func Choose(photo image.Image, request Request) ([]Choice, error) {
-	rgba, ok := photo.(*image.RGBA)
-	if !ok {
-		rgba = image.NewRGBA(photo.Bounds())
-		draw.Draw(rgba, rgba.Rect, photo, rgba.Rect.Min, draw.Src)
+	rgba, err := toRGBA(photo)
+	if err != nil {
+		return nil, err
 	}
 	return callLibrary(rgba, request)
+}
+
+func toRGBA(photo image.Image) (rgba *image.RGBA, err error) {
+	// An image.Image has no way but a panic to say that it lacks a pixel within its bounds.
+	defer func() {
+		if reason := recover(); reason != nil {
+			rgba, err = nil, fmt.Errorf("%w: %v", ErrPhoto, reason)
+		}
+	}()
+
+	bounds := photo.Bounds()
+	if bounds.Empty() {
+		return nil, ErrPhoto
+	}
+	rgba, ok := photo.(*image.RGBA)
+	if !ok {
+		rgba = image.NewRGBA(bounds)
+		draw.Draw(rgba, bounds, photo, bounds.Min, draw.Src)
+	}
+	return rgba, nil
 }
