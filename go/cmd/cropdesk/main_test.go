@@ -1,6 +1,7 @@
 package main
 
 import (
+	"errors"
 	"fmt"
 	"image"
 	"image/color"
@@ -124,5 +125,24 @@ func TestAFileThatIsNotAPhoto(t *testing.T) {
 		if status, _, stderr := cropdesk(path); status != 1 || !strings.Contains(stderr, path) {
 			t.Errorf("%s: got status %d and %q", path, status, stderr)
 		}
+	}
+}
+
+// A fullDisk takes `room` bytes, and then fails.
+type fullDisk struct{ room int }
+
+func (d *fullDisk) Write(data []byte) (int, error) {
+	taken := min(len(data), d.room)
+	d.room -= taken
+	if taken < len(data) {
+		return taken, errors.New("the disk is full")
+	}
+	return taken, nil
+}
+
+func TestAnAnswerThatCannotBePrintedIsAFailure(t *testing.T) {
+	var stderr strings.Builder
+	if status := run([]string{writePhoto(t)}, &fullDisk{}, &stderr); status != 1 || !strings.Contains(stderr.String(), "disk is full") {
+		t.Errorf("got status %d and %q", status, stderr.String())
 	}
 }
