@@ -7,6 +7,7 @@ import (
 	"image/color"
 	"image/draw"
 	"image/jpeg"
+	"io"
 	"os"
 	"os/exec"
 	"path/filepath"
@@ -144,5 +145,22 @@ func TestAnAnswerThatCannotBePrintedIsAFailure(t *testing.T) {
 	var stderr strings.Builder
 	if status := run([]string{writePhoto(t)}, &fullDisk{}, &stderr); status != 1 || !strings.Contains(stderr.String(), "disk is full") {
 		t.Errorf("got status %d and %q", status, stderr.String())
+	}
+}
+
+func TestSuccessMeansThatAllOfTheAnswerWasPrinted(t *testing.T) {
+	// The last line is a crop in one answer, and "unavailable" in the other.
+	for _, shapes := range []string{"-shape 1:999 -shape 1:1", "-shape 1:1 -shape 1:999"} {
+		args := append(strings.Fields(shapes), "-count", "1", writePhoto(t))
+		_, answer, _ := cropdesk(args...)
+		for room := range len(answer) + 1 {
+			want := 1
+			if room == len(answer) {
+				want = 0
+			}
+			if status := run(args, &fullDisk{room}, io.Discard); status != want {
+				t.Errorf("with room for %d bytes of %q, got status %d", room, answer, status)
+			}
+		}
 	}
 }
