@@ -3,6 +3,7 @@
 package main
 
 import (
+	"bufio"
 	"errors"
 	"flag"
 	"fmt"
@@ -26,7 +27,11 @@ func run(args []string, stdout, stderr io.Writer) int {
 	if err != nil {
 		return 2
 	}
-	if err := cropPhoto(options, stdout); err != nil {
+
+	// The buffer keeps the first error from any print, and Flush returns it.
+	answer := bufio.NewWriter(stdout)
+	err = cropPhoto(options, answer)
+	if err := errors.Join(err, answer.Flush()); err != nil {
 		fmt.Fprintln(stderr, "cropdesk:", err)
 		return 1
 	}
