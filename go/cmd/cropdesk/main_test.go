@@ -164,3 +164,25 @@ func TestSuccessMeansThatAllOfTheAnswerWasPrinted(t *testing.T) {
 		}
 	}
 }
+
+func readFile(t *testing.T, path string) string {
+	t.Helper()
+	contents, err := os.ReadFile(path)
+	if err != nil {
+		t.Fatal(err)
+	}
+	return string(contents)
+}
+
+func TestASaveThatFailsLeavesTheEarlierFile(t *testing.T) {
+	path := filepath.Join(t.TempDir(), "1x1-1.png")
+	if err := save(path, image.NewGray(image.Rect(0, 0, 9, 9))); err != nil {
+		t.Fatal(err)
+	}
+	earlier := readFile(t, path)
+
+	// A PNG can't be empty.
+	if err := save(path, &image.Gray{}); err == nil || readFile(t, path) != earlier {
+		t.Errorf("got error %v, and left %q", err, readFile(t, path))
+	}
+}
