@@ -8,6 +8,8 @@ import (
 	"image/draw"
 	"image/jpeg"
 	"io"
+	"maps"
+	"math/rand"
 	"os"
 	"os/exec"
 	"path/filepath"
@@ -28,6 +30,16 @@ func writePhoto(t *testing.T) string {
 		t.Fatal(err)
 	}
 	return file.Name()
+}
+
+// writeNoise saves a PNG whose crops take several blocks of a disk.
+func writeNoise(t *testing.T) string {
+	photo, path := image.NewGray(image.Rect(0, 0, 90, 60)), filepath.Join(t.TempDir(), "noise.png")
+	rand.New(rand.NewSource(1)).Read(photo.Pix)
+	if err := save(path, photo); err != nil {
+		t.Fatal(err)
+	}
+	return path
 }
 
 func cropdesk(args ...string) (status int, stdout, stderr string) {
@@ -185,4 +197,53 @@ func TestASaveThatFailsLeavesTheEarlierFile(t *testing.T) {
 	if err := save(path, &image.Gray{}); err == nil || readFile(t, path) != earlier {
 		t.Errorf("got error %v, and left %q", err, readFile(t, path))
 	}
+}
+
+func readFolder(t *testing.T, folder string) map[string]string {
+	t.Helper()
+	entries, err := os.ReadDir(folder)
+	if err != nil {
+		t.Fatal(err)
+	}
+	files := map[string]string{}
+	for _, entry := range entries {
+		files[entry.Name()] = readFile(t, filepath.Join(folder, entry.Name()))
+	}
+	return files
+}
+
+// The limit on a file's size goes up a block at a time, until every crop fits.
+func TestEachFileIsWholeWhereverTheDiskFills(t *testing.T) {
+	command, photo, finished := filepath.Join(t.TempDir(), "cropdesk"), writeNoise(t), t.TempDir()
+	if output, err := exec.Command("go", "build", "-o", command, ".").CombinedOutput(); err != nil {
+		t.Fatalf("%v: %s", err, output)
+	}
+	cropdesk("-out", finished, photo)
+	want := readFolder(t, finished)
+
+	for blocks := range 100 {
+		folder := t.TempDir()
+		if err := os.WriteFile(filepath.Join(folder, "3x1-1.png"), []byte("earlier"), 0o666); err != nil {
+			t.Fatal(err)
+		}
+		script := fmt.Sprintf(`ulimit -f %d && exec "$@"`, blocks)
+		err := exec.Command("sh", "-c", script, "sh", command, "-out", folder, photo).Run()
+
+		got := readFolder(t, folder)
+		if got["3x1-1.png"] == "" {
+			t.Errorf("with %d blocks, the earlier crop was lost", blocks)
+		}
+		for name, contents := range got {
+			if whole, ok := want[name]; !ok || contents != whole && contents != "earlier" {
+				t.Errorf("with %d blocks, %s has %d bytes of %d", blocks, name, len(contents), len(whole))
+			}
+		}
+		if isDone := maps.Equal(got, want); isDone != (err == nil) || isDone && blocks < 2 {
+			t.Fatalf("with %d blocks, got error %v, and every crop saved is %v", blocks, err, isDone)
+		}
+		if err == nil {
+			return
+		}
+	}
+	t.Error("the crops never fit")
 }
