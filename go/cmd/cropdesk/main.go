@@ -89,13 +89,20 @@ func load(path string) (croppable, error) {
 	return photo.(croppable), nil
 }
 
+// save only gives a file its name once it's whole, so a failure leaves any earlier one as it was.
 func save(path string, crop image.Image) error {
 	if err := os.MkdirAll(filepath.Dir(path), 0o777); err != nil {
 		return err
 	}
-	file, err := os.Create(path)
+	file, err := os.Create(fmt.Sprintf("%s.%d.part", path, os.Getpid()))
 	if err != nil {
 		return err
 	}
-	return errors.Join(png.Encode(file, crop), file.Close())
+	if err = errors.Join(png.Encode(file, crop), file.Close()); err == nil {
+		err = os.Rename(file.Name(), path)
+	}
+	if err != nil {
+		return errors.Join(err, os.Remove(file.Name()))
+	}
+	return nil
 }
