@@ -247,3 +247,15 @@ func TestEachFileIsWholeWhereverTheDiskFills(t *testing.T) {
 	}
 	t.Error("the crops never fit")
 }
+
+func TestACropIsNotSavedOverThePhoto(t *testing.T) {
+	folder := t.TempDir()
+	cropdesk("-out", folder, writePhoto(t))
+	photo := filepath.Join(folder, "3x1-1.png")
+	original := readFile(t, photo)
+
+	status, _, stderr := cropdesk("-out", folder, photo)
+	if status != 1 || !strings.Contains(stderr, photo) || readFile(t, photo) != original {
+		t.Errorf("got status %d and %q, and the photograph is kept: %v", status, stderr, readFile(t, photo) == original)
+	}
+}
