@@ -259,3 +259,25 @@ func TestACropIsNotSavedOverThePhoto(t *testing.T) {
 		t.Errorf("got status %d and %q, and the photograph is kept: %v", status, stderr, readFile(t, photo) == original)
 	}
 }
+
+func TestThePhotoIsKeptUnderAnyName(t *testing.T) {
+	original := readFile(t, writePhoto(t))
+	for name, want := range map[string]int{"3x1-1.png": 1, "1x1-2.png": 1, "1x3-3.png": 1, "1x3-4.png": 0} {
+		folder, links := t.TempDir(), t.TempDir()
+		photo := filepath.Join(folder, name)
+		photoLink, folderLink := filepath.Join(links, "photo"), filepath.Join(links, "folder")
+		if err := errors.Join(os.Symlink(photo, photoLink), os.Symlink(folder, folderLink)); err != nil {
+			t.Fatal(err)
+		}
+
+		for _, paths := range [][]string{{folder, photo}, {folder, photoLink}, {folderLink, photo}, {folder, folder + "/./" + name}} {
+			if err := os.WriteFile(photo, []byte(original), 0o666); err != nil {
+				t.Fatal(err)
+			}
+			status, _, _ := cropdesk("-out", paths[0], paths[1])
+			if isKept := readFile(t, photo) == original; status != want || !isKept {
+				t.Errorf("%s as %v: got status %d, and the photograph is kept: %v", name, paths, status, isKept)
+			}
+		}
+	}
+}
