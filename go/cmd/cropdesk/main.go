@@ -61,6 +61,9 @@ func cropPhoto(options options, stdout io.Writer) error {
 				continue
 			}
 			path := filepath.Join(options.outFolder, fmt.Sprintf("%dx%d-%d.png", width, height, i+1))
+			if isSameFile(path, options.photoPath) {
+				return fmt.Errorf("%s is the photograph, so save the crops in another folder", path)
+			}
 			if err := save(path, photo.SubImage(area)); err != nil {
 				return err
 			}
@@ -87,6 +90,12 @@ func load(path string) (croppable, error) {
 		return nil, fmt.Errorf("%s: %w", path, err)
 	}
 	return photo.(croppable), nil
+}
+
+func isSameFile(a, b string) bool {
+	infoA, errA := os.Stat(a)
+	infoB, errB := os.Stat(b)
+	return errA == nil && errB == nil && os.SameFile(infoA, infoB)
 }
 
 // save only gives a file its name once it's whole, so a failure leaves any earlier one as it was.
