@@ -92,7 +92,7 @@ between two steps, may score higher or be distinct from all that you get.
 - That windows start flush with each edge and at the center is tested.
 - The Go package and cropdesk are tested, including coordinates, errors, availability against a
   search of every rectangle, calls from many goroutines, a photograph of 100 megapixels and the
-  cropdesk example above. `go test ./...` in go/ runs those tests. No test checks that a call frees
-  its memory.
+  cropdesk example above. `go test ./...` in go/ runs those tests. On Linux, one also checks that a
+  call frees its memory.
 - In reading the pixels, mapping interest and scoring, indexes and overflow are checked as the
   library runs. If a check failed, `Choose` would return an error.
