@@ -1,6 +1,10 @@
 # Notes
 
 ## Open questions
+- **Will a photograph ever have more than a few hundred boxes?** SPEC.md has an editor mark them, so
+  I assume not, and there's no limit on boxes, count or time. If a face detector will mark them, a
+  call can take a minute (README.md has times). It would then need a limit that refuses such
+  requests, or a search that indexes the boxes.
 - **What if a box sticks out of the photograph?** SPEC.md doesn't say. The call is refused, and the
   error names the box. Such a box was probably drawn on another size or rotation of the picture, so
   clipping it could protect the wrong pixels.

@@ -41,8 +41,12 @@ for _, choice := range choices {
 }
 ```
 Any number of goroutines may call it at once. On one core, three shapes from a 24-megapixel
-`*image.RGBA` with ten boxes take about 0.1 s. Other kinds of image are first copied into one. Boxes
-that overlap across the whole picture are the slow case: 0.5 s for 200 of them, and 9 s for 1,000.
+`*image.RGBA` with ten boxes take about 0.1 s. Other kinds of image are first copied into one.
+
+A call has no time limit, and can't be canceled, so limit what you pass on from outside. Time grows
+faster than the number of boxes, whether they overlap or are scattered: about a second or less for
+250, 4 to 17 s for 1,000, and 30 to 70 s for 2,000. A `Count` in the tens of thousands takes several
+seconds too, if the boxes leave that many crops. `go test -bench .` in go/ times such requests.
 
 ## How it chooses
 1. It maps interest, from detail and color contrast, into running-sum tables (src/interest.stet).

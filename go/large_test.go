@@ -3,6 +3,7 @@ package newscrop
 import (
 	"image"
 	"image/color"
+	"math"
 	"math/rand"
 	"testing"
 )
@@ -46,7 +47,7 @@ func TestVeryThinPhotos(t *testing.T) {
 }
 
 // crowd covers a photograph with boxes that overlap their neighbors, so that any crop short of the
-// whole cuts one. It's the slowest kind of request, as every size has to be ruled out.
+// whole cuts one. It's slow, as every size has to be ruled out.
 func crowd(bounds image.Rectangle, columns, rows int) []image.Rectangle {
 	rng := rand.New(rand.NewSource(4))
 	width, height := bounds.Dx()/columns, bounds.Dy()/rows
@@ -69,21 +70,49 @@ func TestACrowdThatCannotBeCut(t *testing.T) {
 	}
 }
 
+// faces scatters boxes of 40 by 50 pixels, as a detector might over a grandstand.
+func faces(rng *rand.Rand, bounds image.Rectangle, count int) []image.Rectangle {
+	boxes := make([]image.Rectangle, count)
+	for i := range boxes {
+		boxes[i] = image.Rect(0, 0, 40, 50).Add(image.Pt(rng.Intn(bounds.Dx()-40), rng.Intn(bounds.Dy()-50)))
+	}
+	return boxes
+}
+
+// lattice returns thin boxes that divide a photograph into squares, which leaves many small crops.
+func lattice(bounds image.Rectangle, side int) []image.Rectangle {
+	var boxes []image.Rectangle
+	for x := side; x < bounds.Dx(); x += side {
+		boxes = append(boxes, image.Rect(x, 0, x+1, bounds.Dy()))
+	}
+	for y := side; y < bounds.Dy(); y += side {
+		boxes = append(boxes, image.Rect(0, y, bounds.Dx(), y+1))
+	}
+	return boxes
+}
+
 func BenchmarkChoose24Megapixels(b *testing.B) {
 	rng := rand.New(rand.NewSource(5))
 	photo := noisyPhoto(rng, image.Rect(0, 0, 6000, 4000))
 	for _, c := range []struct {
 		name  string
 		uncut []image.Rectangle
+		count int
 	}{
-		{"10 boxes", randomBoxes(rng, photo.Rect, 10, 600)},
-		{"1000 small boxes", randomBoxes(rng, photo.Rect, 1000, 60)},
-		{"crowd of 200", crowd(photo.Rect, 20, 10)},
-		{"crowd of 1000", crowd(photo.Rect, 40, 25)},
+		{"10 boxes", randomBoxes(rng, photo.Rect, 10, 600), 3},
+		{"1000 small boxes", randomBoxes(rng, photo.Rect, 1000, 60), 3},
+		{"crowd of 200", crowd(photo.Rect, 20, 10), 3},
+		{"crowd of 1000", crowd(photo.Rect, 40, 25), 3},
+		{"250 faces", faces(rng, photo.Rect, 250), 3},
+		{"1000 faces", faces(rng, photo.Rect, 1000), 3},
+		{"2000 faces", faces(rng, photo.Rect, 2000), 3},
+		{"every crop of a lattice", lattice(photo.Rect, 100), math.MaxInt},
 	} {
 		b.Run(c.name, func(b *testing.B) {
 			for range b.N {
-				mustChoose(b, photo, Request{Shapes: deskShapes, Uncut: c.uncut, Count: 3})
+				if _, err := Choose(photo, Request{Shapes: deskShapes, Uncut: c.uncut, Count: c.count}); err != nil {
+					b.Fatal(err)
+				}
 			}
 		})
 	}
