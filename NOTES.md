@@ -12,6 +12,9 @@
   a shape's `min_width`. Without one, crowded boxes can leave a crop of only a few pixels.
 - **When are two crops distinct?** SPEC.md doesn't say. Here they are if they share at most two
   thirds of the area that they cover together.
+- **Should cropdesk clear its -out folder?** It replaces the files that it saves, and leaves the
+  rest. So a folder that's used again can hold an earlier photograph's crop of a shape that's now
+  unavailable. It could instead delete those, or refuse a folder that has any.
 
 ## Rules that must always hold
 1. Every crop lies inside the photograph.
@@ -48,4 +51,6 @@
 - Of crops that score alike, the one nearest the photograph's center comes first, counting the
   distance across plus the distance down.
 - Alpha is ignored, so what's transparent in a Go image counts as black. EXIF rotation is the
-  caller's job.
+  caller's job, and cropdesk doesn't do it: its boxes and crops are of the pixels as they're stored.
+- cropdesk exits with 1 if it can't print its answer or save a crop. A saved crop is always whole,
+  though a kill can leave a .part file beside it. It won't save a crop over the photograph.

@@ -56,7 +56,8 @@ seconds too, if the boxes leave that many crops. `go test -bench .` in go/ times
    loses for dull area, and for edges that slice through detail (src/score.stet).
 5. It takes the best windows, and passes over near copies of better ones (src/ranking.stet).
 
-It doesn't recognize faces, so a bold sign can outscore one that isn't marked.
+It doesn't recognize faces, so a bold sign can outscore one that isn't marked. Without its boxes, the
+example's best banner shows the lectern, and neither speaker's head.
 
 ## What's proved
 Every call of `choose_crops`, the function behind `Choose`, comes to an end. These hold for each one
@@ -71,8 +72,9 @@ that ends in an answer or a refusal:
 - They're the best of the windows tried. A window is passed over only for a near copy that ranks as
   high, or because the list is full of crops that do. So a list is short only if every window left
   is a near copy of a crop in it.
-- The windows include the largest size that qualifies, and each sixteenth less down to half of it,
-  widened as little as the shape needs. None is under half.
+- The sizes tried include the largest that qualifies, and each sixteenth less down to half of it,
+  widened as little as the shape needs. One at which no crop qualifies has no windows, and no window
+  is under half.
 - At each of those sizes, every crop that qualifies has a window less than a step away, across and
   down. A step is a 32nd of the crop's side, or a 128th of the room that it has to move in, if
   that's more.
@@ -83,7 +85,9 @@ that ends in an answer or a refusal:
   the refusal names a part that is.
 
 Checking the request, finding the windows and ranking them are also proved never to overflow or
-panic. The proofs stop at `choose_crops`, and don't cover its time or running out of memory.
+panic. The proofs stop at `choose_crops`, and don't cover its time or running out of memory. They
+would all still hold if reading the pixels or scoring panicked, so it's only tested that a
+well-formed request gets an answer.
 
 "Best" means the best of the windows tried, and not of all rectangles. A smaller crop, or one
 between two steps, may score higher or be distinct from all that you get.
