@@ -56,8 +56,8 @@ seconds too, if the boxes leave that many crops. `go test -bench .` in go/ times
    loses for dull area, and for edges that slice through detail (src/score.stet).
 5. It takes the best windows, and passes over near copies of better ones (src/ranking.stet).
 
-It doesn't recognize faces, so a bold sign can outscore one that isn't marked. Without its boxes, the
-example's best banner shows the lectern, and neither speaker's head.
+It doesn't recognize faces, so a bold sign can outscore one that isn't marked. Without its boxes,
+the example's best banner shows the lectern, and neither speaker's head.
 
 ## What's proved
 Every call of `choose_crops`, the function behind `Choose`, comes to an end. These hold for each one
