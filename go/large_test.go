@@ -109,11 +109,17 @@ func BenchmarkChoose24Megapixels(b *testing.B) {
 		{"every crop of a lattice", lattice(photo.Rect, 100), math.MaxInt},
 	} {
 		b.Run(c.name, func(b *testing.B) {
-			for range b.N {
-				if _, err := Choose(photo, Request{Shapes: deskShapes, Uncut: c.uncut, Count: c.count}); err != nil {
-					b.Fatal(err)
-				}
-			}
+			timeRequest(b, photo, Request{Shapes: deskShapes, Uncut: c.uncut, Count: c.count})
 		})
+	}
+}
+
+// timeRequest stops the clock while it checks each answer, which is slow for a long one.
+func timeRequest(b *testing.B, photo image.Image, request Request) {
+	for range b.N {
+		choices, err := Choose(photo, request)
+		b.StopTimer()
+		checkAnswer(b, photo.Bounds(), request, choices, err)
+		b.StartTimer()
 	}
 }

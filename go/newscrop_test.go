@@ -38,10 +38,16 @@ func randomBoxes(rng *rand.Rand, bounds image.Rectangle, count, maxSide int) []i
 
 func pixels(area image.Rectangle) int { return area.Dx() * area.Dy() }
 
-// mustChoose also checks every crop against SPEC.md's rules, with Go's own geometry.
 func mustChoose(t testing.TB, photo image.Image, request Request) []Choice {
 	t.Helper()
 	choices, err := Choose(photo, request)
+	checkAnswer(t, photo.Bounds(), request, choices, err)
+	return choices
+}
+
+// checkAnswer checks every crop against SPEC.md's rules, with Go's own geometry.
+func checkAnswer(t testing.TB, bounds image.Rectangle, request Request, choices []Choice, err error) {
+	t.Helper()
 	if err != nil || len(choices) != len(request.Shapes) {
 		t.Fatalf("got %d choices for %d shapes, and error %v", len(choices), len(request.Shapes), err)
 	}
@@ -58,7 +64,7 @@ func mustChoose(t testing.TB, photo image.Image, request Request) []Choice {
 					t.Errorf("%v is better than %v, or a near copy of it", crop, earlier)
 				}
 			}
-			if area.Empty() || !area.In(photo.Bounds()) {
+			if area.Empty() || !area.In(bounds) {
 				t.Errorf("%v isn't a part of the photograph", area)
 			}
 			if area.Dx()*shape.Height != area.Dy()*shape.Width || area.Dx() < shape.MinWidth {
@@ -76,7 +82,6 @@ func mustChoose(t testing.TB, photo image.Image, request Request) []Choice {
 			}
 		}
 	}
-	return choices
 }
 
 func TestRulesHoldOnRandomRequests(t *testing.T) {
