@@ -1,5 +1,5 @@
 import ./samples {
-  Sketches, Small, SmallShape, all_crops, essential, keeps_subjects_whole, marks_in, uncut,
+  Sketch, Sketches, Small, SmallShape, all_crops, essential, keeps_subjects_whole, marks_in, uncut,
 }
 
 test "a crop moves just far enough to take in an essential box" {
@@ -58,4 +58,19 @@ test "the largest fit is the first of all the crops that qualify" (
   marks = marks_in(width, height, sketches)
   found = largest_fit(Rect.at(0, 0, width, height), small.shape(), marks)
   expect found == all_crops(width, height, small.shape(), marks).first()
+}
+
+test "a narrowed search finds the first of those that hold the subject and aren't too wide" (
+  width: Small,
+  height: Small,
+  small: SmallShape,
+  sketches: Sketches,
+  sketch: Sketch,
+  max_width: Small,
+) {
+  marks = marks_in(width, height, sketches)
+  subject = marks_in(width, height, [sketch])[0].box
+  found = largest_fit(Rect.at(0, 0, width, height), small.shape(), marks, subject, max_width)
+  all = all_crops(width, height, small.shape(), marks)
+  expect found == all.filter(crop => crop.contains(subject) and crop.width() <= max_width).first()
 }

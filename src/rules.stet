@@ -24,6 +24,11 @@ pub spec fn is_within(inner: Rect, outer: Rect) -> Bool {
     and inner.bottom <= outer.bottom
 }
 
+pub spec fn holds(crop: Rect, subject: Rect?) -> Bool {
+  box = subject else return true
+  is_within(box, crop)
+}
+
 pub spec fn is_part_of(part: Rect, photo: Rect) -> Bool {
   has_pixels(part) and is_within(part, photo)
 }
