@@ -7,9 +7,10 @@ import ./src/ranking { Crop, best_distinct, is_accounted_for, is_ranked }
 import ./src/rect { Rect }
 import ./src/rules { Mark, Shape, is_frame, is_part_of, is_shape, qualifies }
 import ./src/score { Scorer }
+import ./src/subjects { Reason, is_why_unavailable, why_unavailable }
 
 // The answer for one shape. Available crops come best first, and there's at least one.
-pub type Choice = available(List<Crop>) | unavailable
+pub type Choice = available(List<Crop>) | unavailable(Reason)
 
 // Why a call was refused. A number is a position in the caller's list, from 0.
 pub type Problem = bad_photo | bad_shape(Size) | bad_mark(Size) | bad_count
@@ -51,7 +52,10 @@ spec fn is_right(choice: Choice, whole: Rect, shape: Shape, marks: [Mark], count
         and is_ranked(crops, whole)
         and every crop in crops { qualifies(crop.area, whole, shape, marks) }
     }
-    :unavailable => every area: Rect { not qualifies(area, whole, shape, marks) }
+    :unavailable(reason) => {
+      (every area: Rect { not qualifies(area, whole, shape, marks) })
+        and is_why_unavailable(reason, whole, shape, marks)
+    }
   }
 }
 
@@ -80,7 +84,7 @@ fn choose_for_shape(
   claim is_best_of(result, list_candidates(whole, shape, marks), scorer, whole, count)
 
   candidates = list_candidates(whole, shape, marks)
-  if candidates.is_empty() { return :unavailable }
+  if candidates.is_empty() { return :unavailable(why_unavailable(whole, shape, marks)) }
 
   scored = candidates.map(area => Crop { area, score: scorer.score(area) })
   :available(best_distinct(scored, whole, count))

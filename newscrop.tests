@@ -9,7 +9,7 @@ const strip = Shape { width: 1, height: 3 }
 fn areas(choice: Choice) -> List<Rect> {
   match choice {
     :available(crops) => crops.map(crop => crop.area)
-    :unavailable => []
+    :unavailable(_) => []
   }
 }
 
@@ -49,7 +49,7 @@ test "a subject that's too wide is left out if it mustn't be cut" {
 test "a shape that's unavailable doesn't affect the others" {
   choices =
     choose_crops(Canvas(60, 30).photo(), [strip, banner, square], [essential(10, 10, 31, 5)], 2)
-  expect choices.map(choice => choice is :unavailable) == [true, false, true]
+  expect choices.map(choice => choice is :unavailable(:no_room)) == [true, false, true]
 }
 
 test "a bad request is refused, and says which part is bad" {
@@ -98,7 +98,7 @@ test "on any small photograph, the crops are among those that a pixel-by-pixel s
   allowed = all_crops(width, height, small.shape(), marks)
 
   choice = choose_crops(image, [small.shape()], marks, count)[0]
-  expect (choice is :unavailable) == allowed.is_empty()
+  expect (choice is :unavailable(_)) == allowed.is_empty()
   expect areas(choice).all(area => allowed.has(area))
 }
 

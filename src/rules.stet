@@ -110,3 +110,28 @@ pub proof fn no_subject_is_harmed(crop: Rect, mark: Mark, x: Int, y: Int, x2: In
   claim if mark.protection is :essential { shows(crop, x, y) }
   claim shows(crop, x, y) == shows(crop, x2, y2)
 }
+
+// The subject is the smallest rectangle around all the essential boxes, if there are any.
+pub spec fn is_subject_of(subject: Rect?, marks: [Mark]) -> Bool {
+  around = subject else return every mark in marks { mark.protection is :uncut }
+  encloses_essentials(around, marks)
+    and (any mark in marks { mark.protection is :essential })
+    and every other: Rect {
+      if encloses_essentials(other, marks) { is_within(around, other) }
+    }
+}
+
+pub spec fn encloses_essentials(rect: Rect, marks: [Mark]) -> Bool {
+  every mark in marks { mark.protection is :uncut or is_within(mark.box, rect) }
+}
+
+pub fn subject_of(marks: [Mark]) -> Rect? {
+  claim is_subject_of(result, marks)
+
+  var subject: Rect? = none
+  for mark in marks {
+    if mark.protection is :essential { subject = mark.box.union(subject else mark.box) }
+  }
+
+  subject
+}

@@ -2,7 +2,7 @@
 
 import ./interest { InterestMap }
 import ./rect { Rect }
-import ./rules { Mark, is_within }
+import ./rules { Mark, is_subject_of, subject_of }
 
 // Each term of a score is a share of the whole photograph's, or of the subject's, times one of
 // these weights.
@@ -41,31 +41,6 @@ pub fn Scorer.new(take map: InterestMap, marks: [Mark]) -> Scorer {
   total_interest = map.interest.sum(map.bounds)
   slice_reach = max(map.bounds.width(), map.bounds.height()).ceil_div(slice_divisor)
   Scorer { map, total_interest, slice_reach, subject: subject_of(marks) }
-}
-
-// The subject is the smallest rectangle around all the essential boxes, if there are any.
-spec fn is_subject_of(subject: Rect?, marks: [Mark]) -> Bool {
-  around = subject else return every mark in marks { mark.protection is :uncut }
-  encloses_essentials(around, marks)
-    and (any mark in marks { mark.protection is :essential })
-    and every other: Rect {
-      if encloses_essentials(other, marks) { is_within(around, other) }
-    }
-}
-
-spec fn encloses_essentials(rect: Rect, marks: [Mark]) -> Bool {
-  every mark in marks { mark.protection is :uncut or is_within(mark.box, rect) }
-}
-
-fn subject_of(marks: [Mark]) -> Rect? {
-  claim is_subject_of(result, marks)
-
-  var subject: Rect? = none
-  for mark in marks {
-    if mark.protection is :essential { subject = mark.box.union(subject else mark.box) }
-  }
-
-  subject
 }
 
 // Returns a score in millionths, where higher is better. It may be negative.
