@@ -59,7 +59,7 @@ func callLibrary(photo *image.RGBA, request Request) ([]Choice, error) {
 	list := (*C.newscrop_ChoiceList)(unsafe.Pointer(&result.anon0))
 	choices := make([]Choice, list.size)
 	for i, choice := range unsafe.Slice(list.data, list.size) {
-		choices[i] = Choice{Shape: request.Shapes[i], Crops: fromChoice(&choice, origin)}
+		choices[i] = fromChoice(&choice, request.Shapes[i], origin)
 	}
 	return choices, nil
 }
@@ -100,9 +100,9 @@ func toMark(box image.Rectangle, protection C.newscrop_Protection) C.newscrop_Ma
 	}
 }
 
-func fromChoice(choice *C.newscrop_Choice, origin image.Point) []Crop {
+func fromChoice(choice *C.newscrop_Choice, shape Shape, origin image.Point) Choice {
 	if choice.kind == C.newscrop_Choice_unavailable {
-		return nil
+		return Choice{Shape: shape, Reason: fromReason(*(*C.newscrop_Reason)(unsafe.Pointer(&choice.anon0)))}
 	}
 
 	list := (*C.newscrop_CropList)(unsafe.Pointer(&choice.anon0))
@@ -111,7 +111,19 @@ func fromChoice(choice *C.newscrop_Choice, origin image.Point) []Crop {
 		area := image.Rect(int(crop.area.left), int(crop.area.top), int(crop.area.right), int(crop.area.bottom))
 		crops[i] = Crop{Area: area.Add(origin), Score: int(crop.score)}
 	}
-	return crops
+	return Choice{Shape: shape, Crops: crops}
+}
+
+func fromReason(reason C.newscrop_Reason) Reason {
+	switch reason {
+	case C.newscrop_Reason_too_small:
+		return TooSmall
+	case C.newscrop_Reason_no_room:
+		return NoRoom
+	case C.newscrop_Reason_would_cut:
+		return WouldCut
+	}
+	panic("newscrop: the library gave a reason that this package doesn't know")
 }
 
 func fromProblem(problem *C.newscrop_Problem, request Request) error {

@@ -40,10 +40,39 @@ type Crop struct {
 	Score int
 }
 
+// A Reason says why a shape lost something. The zero Reason means that it didn't.
+type Reason int
+
+const (
+	// TooSmall means that the photograph holds no crop of the shape and its least width.
+	TooSmall Reason = iota + 1
+
+	// NoRoom means that no such crop holds the boxes that it has to, even if others could be cut.
+	NoRoom
+
+	// WouldCut means that some do, but each cuts a box.
+	WouldCut
+)
+
+func (r Reason) String() string {
+	switch r {
+	case TooSmall:
+		return "too small"
+	case NoRoom:
+		return "no room"
+	case WouldCut:
+		return "would cut"
+	}
+	return fmt.Sprintf("Reason(%d)", int(r))
+}
+
 // A Choice is the answer for one shape. Its crops come best first.
 type Choice struct {
 	Shape Shape
 	Crops []Crop
+
+	// Reason says why the shape is unavailable. It's zero if the shape is available.
+	Reason Reason
 }
 
 // Available reports whether any crop of the shape keeps the rules.

@@ -56,6 +56,13 @@ func checkAnswer(t testing.TB, bounds image.Rectangle, request Request, choices 
 		if choice.Shape != shape || len(choice.Crops) > request.Count {
 			t.Errorf("asked for %d of %v, and got %v", request.Count, shape, choice)
 		}
+		var reason Reason
+		if !choice.Available() {
+			reason = reasonToLose(bounds, shape, request.Essential)
+		}
+		if choice.Reason != reason {
+			t.Errorf("%v should have the reason %v", choice, reason)
+		}
 		for at, crop := range choice.Crops {
 			area := crop.Area
 			for _, earlier := range choice.Crops[:at] {
@@ -82,6 +89,26 @@ func checkAnswer(t testing.TB, bounds image.Rectangle, request Request, choices 
 			}
 		}
 	}
+}
+
+// reasonToLose gives the reason if no crop that holds the boxes qualifies. The largest crop of a
+// shape can slide to hold whatever a smaller one does.
+func reasonToLose(bounds image.Rectangle, shape Shape, boxes []image.Rectangle) Reason {
+	var around image.Rectangle
+	for _, box := range boxes {
+		around = around.Union(box)
+	}
+	width := min(bounds.Dx(), bounds.Dy()*shape.Width/shape.Height)
+	for width*shape.Height%shape.Width != 0 {
+		width--
+	}
+	switch {
+	case width < max(shape.MinWidth, 1):
+		return TooSmall
+	case width < around.Dx() || width*shape.Height/shape.Width < around.Dy():
+		return NoRoom
+	}
+	return WouldCut
 }
 
 func TestRulesHoldOnRandomRequests(t *testing.T) {

@@ -51,7 +51,7 @@ func cropPhoto(options options, stdout io.Writer) error {
 	for _, choice := range choices {
 		width, height := choice.Shape.Width, choice.Shape.Height
 		if !choice.Available() {
-			fmt.Fprintf(stdout, "%d:%d unavailable\n", width, height)
+			fmt.Fprintf(stdout, "%d:%d unavailable: %v\n", width, height, choice.Reason)
 		}
 		for i, crop := range choice.Crops {
 			area := crop.Area

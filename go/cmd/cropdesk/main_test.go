@@ -55,7 +55,7 @@ func TestPrintsAndSavesCrops(t *testing.T) {
 	status, stdout, stderr := cropdesk("-shape", "1:3", "-shape", "1:1",
 		"-essential", "150,0,10,10", "-essential", "260,90,10,10", "-out", folder, writePhoto(t))
 	lines, _, _ := strings.Cut(stdout, " score ")
-	if status != 0 || lines != "1:3 unavailable\n1:1 #1 150,0,120,120" || strings.Count(stdout, "\n") != 2 {
+	if status != 0 || lines != "1:3 unavailable: no room\n1:1 #1 150,0,120,120" || strings.Count(stdout, "\n") != 2 {
 		t.Fatalf("got status %d, %q and %q", status, stdout, stderr)
 	}
 
@@ -116,7 +116,7 @@ func TestOptions(t *testing.T) {
 		status  int
 		want    string
 	}{
-		{"-min-width 301", 0, "3:1 unavailable\n1:1 unavailable\n1:3 unavailable\n"},
+		{"-min-width 301", 0, "3:1 unavailable: too small\n1:1 unavailable: too small\n1:3 unavailable: too small\n"},
 		{"-shape 1:1 -count 4", 0, "1:1 #4 "},
 		{"-shape 1:1 -uncut 0,0,299,120", 0, "1:1 #1 299,"},
 		{"-uncut 270,0,30,121", 1, "uncut box (270,0)-(300,121)"},
@@ -129,6 +129,28 @@ func TestOptions(t *testing.T) {
 		status, stdout, stderr := cropdesk(append(strings.Fields(c.options), photo)...)
 		if status != c.status || !strings.Contains(stdout+stderr, c.want) {
 			t.Errorf("%s: got status %d, %q and %q", c.options, status, stdout, stderr)
+		}
+	}
+}
+
+func writeBlank(t *testing.T, width, height int) string {
+	path := filepath.Join(t.TempDir(), "blank.png")
+	if err := save(path, image.NewGray(image.Rect(0, 0, width, height))); err != nil {
+		t.Fatal(err)
+	}
+	return path
+}
+
+func TestAnUnavailableShapeSaysWhy(t *testing.T) {
+	photo := writeBlank(t, 300, 100)
+	for options, want := range map[string]string{
+		"-essential 200,40,20,20":                "1:1 unavailable: no room\n",
+		"-essential 200,40,20,20 -min-width 101": "1:1 unavailable: too small\n",
+		"-uncut 25,45,150,10":                    "1:1 unavailable: would cut\n",
+	} {
+		args := strings.Fields("-shape 1:1 -essential 10,40,20,20 " + options)
+		if status, stdout, stderr := cropdesk(append(args, photo)...); status != 0 || stdout != want {
+			t.Errorf("%s: got status %d, %q and %q", options, status, stdout, stderr)
 		}
 	}
 }
