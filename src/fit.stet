@@ -169,10 +169,10 @@ fn forbidden_block(mark: Mark, crop: Rect, corners: Rect) -> Rect {
 
   box = mark.box
 
-  // The crop can get past an uncut box, but never past an essential one.
+  // The crop can get past an uncut or wanted box, but never past an essential one.
   var block = match mark.protection {
     :essential => Rect { ..crop, right: corners.right, bottom: corners.bottom }
-    :uncut => Rect { ..crop, right: box.right, bottom: box.bottom }
+    :uncut | :wanted => Rect { ..crop, right: box.right, bottom: box.bottom }
   }
 
   // Unless it has already passed the box's left or top edge, it may take the box in before that.

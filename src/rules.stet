@@ -9,8 +9,9 @@ import ./rect { Rect }
 // pixels.
 pub data Shape { width: Int, height: Int, min_width: Int = 0 }
 
-// An `essential` box is wholly in every crop. An `uncut` one is wholly in or wholly out.
-pub type Protection = essential | uncut
+// An `essential` box is wholly in every crop. An `uncut` one is wholly in or wholly out. So is a
+// `wanted` one, and a shape keeps it if it can. Wanted boxes are listed most important first.
+pub type Protection = essential | uncut | wanted
 
 // A box that the editor has marked.
 pub data Mark { box: Rect, protection: Protection }
@@ -56,7 +57,7 @@ pub spec fn are_apart(a: Rect, b: Rect) -> Bool {
 }
 
 pub spec fn respects(crop: Rect, mark: Mark) -> Bool {
-  is_within(mark.box, crop) or (mark.protection is :uncut and are_apart(mark.box, crop))
+  is_within(mark.box, crop) or (mark.protection is not :essential and are_apart(mark.box, crop))
 }
 
 pub spec fn respects_all(crop: Rect, marks: [Mark]) -> Bool {
@@ -95,7 +96,7 @@ pub fn Mark.forbids(self, crop: Rect) -> Bool {
 
   match @protection {
     :essential => true
-    :uncut => not crop.intersection(@box).is_empty()
+    :uncut | :wanted => not crop.intersection(@box).is_empty()
   }
 }
 
@@ -113,7 +114,7 @@ pub proof fn no_subject_is_harmed(crop: Rect, mark: Mark, x: Int, y: Int, x2: In
 
 // The subject is the smallest rectangle around all the essential boxes, if there are any.
 pub spec fn is_subject_of(subject: Rect?, marks: [Mark]) -> Bool {
-  around = subject else return every mark in marks { mark.protection is :uncut }
+  around = subject else return every mark in marks { mark.protection is not :essential }
   encloses_essentials(around, marks)
     and (any mark in marks { mark.protection is :essential })
     and every other: Rect {
@@ -122,7 +123,9 @@ pub spec fn is_subject_of(subject: Rect?, marks: [Mark]) -> Bool {
 }
 
 pub spec fn encloses_essentials(rect: Rect, marks: [Mark]) -> Bool {
-  every mark in marks { mark.protection is :uncut or is_within(mark.box, rect) }
+  every mark in marks {
+    mark.protection is not :essential or is_within(mark.box, rect)
+  }
 }
 
 pub fn subject_of(marks: [Mark]) -> Rect? {

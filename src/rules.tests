@@ -10,6 +10,9 @@ test forbids {
   :essential, Rect.at(11, 0, 30, 30) => true
   :essential, Rect.at(0, 0, 30, 19)  => true
   :essential, Rect.at(20, 0, 30, 30) => true
+  :wanted, face                      => false
+  :wanted, Rect.at(20, 0, 30, 30)    => false
+  :wanted, Rect.at(19, 19, 30, 30)   => true
   :uncut, face                       => false
   :uncut, Rect.at(20, 0, 30, 30)     => false  // It only touches the box.
   :uncut, Rect.at(0, 0, 30, 10)      => false

@@ -16,7 +16,12 @@ pub fn marks_in(width: Int, height: Int, sketches: [Sketch]) -> List<Mark> {
     top = sketch.y % height
     right = min(left + sketch.width, width)
     bottom = min(top + sketch.height, height)
-    protection: Protection = if sketch.weight % 4 == 0 { :essential } else { :uncut }
+    protection: Protection = match sketch.weight % 4 {
+      0 => :essential
+      1 => :uncut
+      else => :wanted
+    }
+
     Mark { box: Rect { left, top, right, bottom }, protection }
   })
 }
@@ -27,6 +32,10 @@ pub fn essential(left: Int, top: Int, width: Int, height: Int) -> Mark {
 
 pub fn uncut(left: Int, top: Int, width: Int, height: Int) -> Mark {
   Mark { box: Rect.at(left, top, width, height), protection: :uncut }
+}
+
+pub fn wanted(left: Int, top: Int, width: Int, height: Int) -> Mark {
+  Mark { box: Rect.at(left, top, width, height), protection: :wanted }
 }
 
 pub fn keeps_subjects_whole(crop: Rect, marks: [Mark]) -> Bool {
@@ -42,7 +51,7 @@ pub fn keeps_subjects_whole(crop: Rect, marks: [Mark]) -> Bool {
       }
     }
 
-    lost == 0 or (kept == 0 and mark.protection is :uncut)
+    lost == 0 or (kept == 0 and mark.protection is not :essential)
   })
 }
 

@@ -1,15 +1,21 @@
-// Says why a shape can't have the editor's subjects, without looking at the picture.
+// Settles which of the editor's subjects a shape keeps, and says why it loses any. None of this
+// looks at the picture.
 
 import ./fit { largest_fit }
 import ./rect { Rect }
 import ./rules {
-  Mark, Shape, encloses_essentials, has_shape, is_frame, is_part_of, is_shape, subject_of,
+  Mark, Shape, encloses_essentials, has_shape, is_frame, is_part_of, is_shape, is_within, qualifies,
+  subject_of,
 }
 
 // `too_small`: the photograph holds no crop of the shape and its least width.
 // `no_room`: no such crop holds the boxes that it has to, even if others could be cut.
 // `would_cut`: some do, but each cuts a box.
 pub type Reason = too_small | no_room | would_cut
+
+// A wanted box that's wholly out of a shape's crops. `at` is its position among the marks, from 0.
+// Its reason is never `too_small`.
+pub data LeftOut { at: Size, reason: Reason }
 
 // Says whether a crop would qualify if boxes could be cut.
 spec fn has_room(crop: Rect, photo: Rect, shape: Shape, marks: [Mark]) -> Bool {
@@ -35,5 +41,111 @@ pub fn why_unavailable(photo: Rect, shape: Shape, marks: [Mark]) -> Reason {
   claim is_why_unavailable(result, photo, shape, marks)
 
   if largest_fit(photo, shape, []) is none { return :too_small }
-  if largest_fit(photo, shape, [], subject_of(marks)) is none { :no_room } else { :would_cut }
+  why_not_held(photo, shape, subject_of(marks))
+}
+
+// Explains a subject that no qualifying crop holds.
+fn why_not_held(photo: Rect, shape: Shape, subject: Rect?) -> Reason {
+  if largest_fit(photo, shape, [], subject) is none { :no_room } else { :would_cut }
+}
+
+pub spec fn is_listed(left_out: [LeftOut], at: Int) -> Bool {
+  any lost in left_out { lost.at == at }
+}
+
+// Says whether a crop holds each wanted box before position `end` that isn't left out.
+pub spec fn holds_kept(crop: Rect, marks: [Mark], left_out: [LeftOut], end: Int) -> Bool {
+  every at, mark in marks {
+    if at < end and mark.protection is :wanted and not is_listed(left_out, at) {
+      is_within(mark.box, crop)
+    }
+  }
+}
+
+// Says whether a crop holds the box at this position, with the wanted ones kept before it.
+spec fn holds_too(crop: Rect, marks: [Mark], left_out: [LeftOut], at: Int) -> Bool {
+  0 <= at < marks.size and is_within(marks[at].box, crop) and holds_kept(crop, marks, left_out, at)
+}
+
+// No rectangle that keeps the rules could have held the box too, and its reason is the right one.
+spec fn had_to_go(
+  lost: LeftOut,
+  photo: Rect,
+  shape: Shape,
+  marks: [Mark],
+  left_out: [LeftOut],
+) -> Bool {
+  had_room = any crop: Rect {
+    has_room(crop, photo, shape, marks) and holds_too(crop, marks, left_out, lost.at)
+  }
+
+  lost.at < marks.size
+    and marks[lost.at].protection is :wanted
+    and (every crop: Rect {
+      not (qualifies(crop, photo, shape, marks) and holds_too(crop, marks, left_out, lost.at))
+    })
+    and lost.reason == if had_room { :would_cut } else { :no_room }
+}
+
+// Says whether the boxes are listed once each and in order, and each had to be left out.
+pub spec fn is_justified(left_out: [LeftOut], photo: Rect, shape: Shape, marks: [Mark]) -> Bool {
+  (every j in 0..left_out.size {
+    every i in 0..j { left_out[i].at < left_out[j].at }
+  }) and every lost in left_out { had_to_go(lost, photo, shape, marks, left_out) }
+}
+
+// Goes down the wanted boxes, and keeps each that some crop can hold with those kept before it.
+// Returns the others, or nothing if the shape is unavailable.
+pub fn list_left_out(photo: Rect, shape: Shape, marks: [Mark]) -> List<LeftOut> {
+  proved require is_frame(photo), is_shape(shape)
+  proved require every mark in marks { is_part_of(mark.box, photo) }
+  claim never panics
+  claim is_justified(result, photo, shape, marks)
+  claim if (any crop: Rect { qualifies(crop, photo, shape, marks) }) {
+    any crop: Rect {
+      qualifies(crop, photo, shape, marks) and holds_kept(crop, marks, result, marks.size)
+    }
+  }
+
+  if not marks.any(mark => mark.protection is :wanted) { return [] }
+
+  // The subject is the box around all that's kept so far, and `largest` is the largest crop that
+  // holds it. Keeping more never allows a larger one, so each search starts at that width.
+  var largest = largest_fit(photo, shape, marks) else return []
+  var subject = subject_of(marks), left_out = List<LeftOut>()
+  for at, mark in marks {
+    if mark.protection is not :wanted { continue }
+
+    grown = mark.box.union(subject else mark.box)
+    if largest_fit(photo, shape, marks, grown, largest.width()) is some(crop) {
+      largest = crop
+      subject = grown
+    } else {
+      left_out.push(LeftOut { at, reason: why_not_held(photo, shape, grown) })
+    }
+  }
+
+  left_out
+}
+
+// Returns the marks, with each wanted box made uncut if it's left out, and essential if it isn't.
+pub fn settle(marks: [Mark], left_out: [LeftOut]) -> List<Mark> {
+  claim never panics
+  claim result.size == marks.size
+  claim every at, mark in marks {
+    result[at].box == mark.box
+      and result[at].protection == match mark.protection {
+        :wanted => if is_listed(left_out, at) { :uncut } else { :essential }
+        else => mark.protection
+      }
+  }
+
+  List.filled_by(marks.size, at => {
+    mark = marks[at]
+    if mark.protection is not :wanted { return mark }
+    Mark {
+      ..mark,
+      protection: if left_out.any(lost => lost.at == at) { :uncut } else { :essential },
+    }
+  })
 }
