@@ -5,12 +5,19 @@ import ./src/interest { InterestMap }
 import ./src/photo { Photo, max_side }
 import ./src/ranking { Crop, best_distinct, is_accounted_for, is_ranked }
 import ./src/rect { Rect }
-import ./src/rules { Mark, Shape, is_frame, is_part_of, is_shape, qualifies }
+import ./src/rules { Mark, Shape, are_apart, is_frame, is_part_of, is_shape, is_within, qualifies }
 import ./src/score { Scorer }
-import ./src/subjects { Reason, is_why_unavailable, why_unavailable }
+import ./src/subjects {
+  LeftOut, Reason, is_justified, is_listed, is_why_unavailable, list_left_out, settle,
+  why_unavailable,
+}
 
-// The answer for one shape. Available crops come best first, and there's at least one.
-pub type Choice = available(List<Crop>) | unavailable(Reason)
+// The crops come best first, and there's at least one. The wanted boxes that they leave out are in
+// the caller's order.
+pub data Selection { crops: List<Crop>, left_out: List<LeftOut> }
+
+// The answer for one shape.
+pub type Choice = available(Selection) | unavailable(Reason)
 
 // Why a call was refused. A number is a position in the caller's list, from 0.
 pub type Problem = bad_photo | bad_shape(Size) | bad_mark(Size) | bad_count
@@ -32,8 +39,8 @@ export fn choose_crops(image: Photo, shapes: [Shape], marks: [Mark], count: Int)
     every i in 0..shapes.size {
       is_best_of(
         result[i],
-        list_candidates(whole, shapes[i], marks),
-        Scorer(InterestMap(image), marks),
+        list_candidates(whole, shapes[i], settle(marks, left_out_of(result[i]))),
+        Scorer(Frozen.of(InterestMap(image)), settle(marks, left_out_of(result[i]))),
         whole,
         count,
       )
@@ -41,16 +48,20 @@ export fn choose_crops(image: Photo, shapes: [Shape], marks: [Mark], count: Int)
   }
 
   check_request(image, shapes, marks, count)
-  scorer = Scorer(InterestMap(image), marks)
-  shapes.map(shape => choose_for_shape(scorer, image.bounds(), shape, marks, count))
+  map = Frozen.of(InterestMap(image))
+  shapes.map(shape => choose_for_shape(map, image.bounds(), shape, marks, count))
 }
 
 spec fn is_right(choice: Choice, whole: Rect, shape: Shape, marks: [Mark], count: Int) -> Bool {
   match choice {
-    :available(crops) => {
+    :available(Selection { crops, left_out }) => {
       1 <= crops.size <= count
         and is_ranked(crops, whole)
-        and every crop in crops { qualifies(crop.area, whole, shape, marks) }
+        and is_justified(left_out, whole, shape, marks)
+        and every crop in crops {
+          qualifies(crop.area, whole, shape, marks)
+            and shows_just_the_kept(crop.area, marks, left_out)
+        }
     }
     :unavailable(reason) => {
       (every area: Rect { not qualifies(area, whole, shape, marks) })
@@ -59,10 +70,24 @@ spec fn is_right(choice: Choice, whole: Rect, shape: Shape, marks: [Mark], count
   }
 }
 
+// A wanted box that's listed is wholly out of the crop, and any other is wholly in it.
+spec fn shows_just_the_kept(area: Rect, marks: [Mark], left_out: [LeftOut]) -> Bool {
+  every at, mark in marks {
+    if mark.protection is :wanted {
+      if is_listed(left_out, at) { are_apart(mark.box, area) } else { is_within(mark.box, area) }
+    }
+  }
+}
+
+spec fn left_out_of(choice: Choice) -> [LeftOut] {
+  :available(selection) = choice else return []
+  selection.left_out
+}
+
 // Each crop is a window that was tried, with its own score. Any other window was passed over for a
 // near copy that's as good, or because the list is full of crops that are.
 spec fn is_best_of(choice: Choice, tried: [Rect], scorer: Scorer, whole: Rect, count: Int) -> Bool {
-  :available(crops) = choice else return tried.is_empty()
+  :available(Selection { crops, .. }) = choice else return tried.is_empty()
   (every crop in crops {
     tried.has(crop.area) and crop.score == scorer.score(crop.area)
   })
@@ -72,7 +97,7 @@ spec fn is_best_of(choice: Choice, tried: [Rect], scorer: Scorer, whole: Rect, c
 }
 
 fn choose_for_shape(
-  scorer: Scorer,
+  map: Frozen<InterestMap>,
   whole: Rect,
   shape: Shape,
   marks: [Mark],
@@ -81,13 +106,22 @@ fn choose_for_shape(
   proved require is_frame(whole), is_shape(shape), count > 0
   proved require every mark in marks { is_part_of(mark.box, whole) }
   claim is_right(result, whole, shape, marks, count)
-  claim is_best_of(result, list_candidates(whole, shape, marks), scorer, whole, count)
+  claim is_best_of(
+    result,
+    list_candidates(whole, shape, settle(marks, left_out_of(result))),
+    Scorer(map, settle(marks, left_out_of(result))),
+    whole,
+    count,
+  )
 
-  candidates = list_candidates(whole, shape, marks)
+  left_out = list_left_out(whole, shape, marks)
+  settled = settle(marks, left_out)
+  scorer = Scorer(map, settled)
+  candidates = list_candidates(whole, shape, settled)
   if candidates.is_empty() { return :unavailable(why_unavailable(whole, shape, marks)) }
 
   scored = candidates.map(area => Crop { area, score: scorer.score(area) })
-  :available(best_distinct(scored, whole, count))
+  :available(Selection { crops: best_distinct(scored, whole, count), left_out })
 }
 
 spec fn is_photo(image: Photo) -> Bool {

@@ -1,17 +1,21 @@
 import random
 import ./src/canvas { Canvas, red }
-import ./src/samples { Sketches, Small, SmallShape, Term, all_crops, essential, marks_in, uncut }
+import ./src/samples {
+  Sketches, Small, SmallShape, Term, all_crops, essential, marks_in, uncut, wanted,
+}
 
 const banner = Shape { width: 3, height: 1 }
 const square = Shape { width: 1, height: 1 }
 const strip = Shape { width: 1, height: 3 }
 
-fn areas(choice: Choice) -> List<Rect> {
+fn crops_of(choice: Choice) -> List<Crop> {
   match choice {
-    :available(crops) => crops.map(crop => crop.area)
+    :available(selection) => selection.crops
     :unavailable(_) => []
   }
 }
+
+fn areas(choice: Choice) -> List<Rect> { crops_of(choice).map(crop => crop.area) }
 
 fn best(canvas: Canvas, shape: Shape, marks: [Mark] = []) -> Rect {
   areas(choose_crops(canvas.photo(), [shape], marks, 1)[0])[0]
@@ -66,7 +70,14 @@ test "a bad request is refused, and says which part is bad" {
   )
   expect choose_crops(image, [square, shape], [], 1) fails :bad_shape(1)
 
-  mark = each(uncut(1, 1, 0, 1), uncut(3, 3, -2, -2), essential(5, 0, 2, 2), uncut(0, -1, 2, 2))
+  mark = each(
+    uncut(1, 1, 0, 1),
+    uncut(3, 3, -2, -2),
+    essential(5, 0, 2, 2),
+    uncut(0, -1, 2, 2),
+    wanted(1, 1, 1, 0),
+    wanted(0, 3, 2, 2),
+  )
   expect choose_crops(image, [square], [uncut(0, 0, 6, 4), mark], 1) fails :bad_mark(1)
 }
 
@@ -176,4 +187,81 @@ test "a crop that boxes keep small holds its subject too" {
   if each(true, false) { canvas.fill(subject, red) } else { canvas.check(subject) }
   walls = [uncut(0, 0, 700, 1000), uncut(750, 0, 750, 1000)]
   expect best(canvas, square, walls).contains(subject)
+}
+
+fn losses(choice: Choice) -> List<(Int, Reason)> {
+  :available(selection) = choice else panic("the shape is available")
+  selection.left_out.map(lost => (lost.at, lost.reason))
+}
+
+// The photograph is 300 by 100.
+fn choose_three(shape: Shape, marks: [Mark]) -> Choice {
+  var rng = random.new(1), canvas = Canvas(300, 100)
+  canvas.scribble(edit rng)
+  choose_crops(canvas.photo(), [shape], marks, 3)[0]
+}
+
+fn wanted_faces(lefts: [Int]) -> List<Mark> { lefts.map(left => wanted(left, 40, 20, 20)) }
+
+test "one wanted box outranks any number of later ones, which are still tried" {
+  fitting = choose_three(square, wanted_faces([10, 200, 230, 260, 90]))
+  expect losses(fitting) == [(1, :no_room), (2, :no_room), (3, :no_room)]
+  expect areas(fitting) == [Rect.at(10, 0, 100, 100)]
+
+  too_far = choose_three(square, wanted_faces([10, 200, 230, 260, 91]))
+  expect losses(too_far) == [(1, :no_room), (2, :no_room), (3, :no_room), (4, :no_room)]
+  expect areas(too_far).all(area => area.right <= 91)
+}
+
+test "essential boxes come before wanted ones" {
+  face = essential(250, 40, 20, 20)
+  choice = choose_three(square, wanted_faces([10, 200]) + [wanted(255, 45, 10, 10), face])
+  by_hand = [face, uncut(10, 40, 20, 20), essential(200, 40, 20, 20), essential(255, 45, 10, 10)]
+  expect losses(choice) == [(0, :no_room)]
+  expect crops_of(choice) == crops_of(choose_three(square, by_hand))
+}
+
+test "a smaller crop keeps a wanted box, unless the least width forbids it" {
+  marks = [wanted(10, 10, 20, 20), uncut(0, 60, 150, 20)]
+  any_size = choose_three(square, marks)
+  expect losses(any_size) == [] and areas(any_size).all(area => area.width() <= 60)
+
+  just_fits = choose_three(Shape { ..square, min_width: 60 }, marks)
+  expect losses(just_fits) == []
+  expect areas(just_fits) is [only] and only == Rect.at(only.left, 0, 60, 60) and only.left <= 10
+
+  too_wide = choose_three(Shape { ..square, min_width: 61 }, marks)
+  expect losses(too_wide) == [(0, :would_cut)] and areas(too_wide).all(area => area.left >= 150)
+}
+
+test "a later wanted box isn't cut for an earlier one" {
+  marks = [wanted(10, 40, 20, 20), wanted(25, 45, 150, 10)]
+  expect losses(choose_three(square, marks)) == [(0, :would_cut), (1, :no_room)]
+
+  wide = choose_three(banner, marks)
+  expect losses(wide) == [] and areas(wide).all(area => marks.all(mark => area.contains(mark.box)))
+}
+
+test "each shape gets the crops that it would if the boxes were marked for it by hand" (
+  width: Small,
+  height: Small,
+  small: SmallShape,
+  sketches: Sketches,
+  count: Term,
+  seed: u64,
+) {
+  var rng = random.new(seed), canvas = Canvas(width, height)
+  canvas.scribble(edit rng)
+  marks = marks_in(width, height, sketches)
+  shapes = [small.shape(), square, strip]
+  for i, choice in choose_crops(canvas.photo(), shapes, marks, count) {
+    by_hand = marks.map(mark => {
+      if mark.protection is not :wanted { return mark }
+      is_shown = areas(choice).any(area => area.contains(mark.box))
+      Mark { ..mark, protection: if is_shown { :essential } else { :uncut } }
+    })
+
+    expect crops_of(choice)
+      == crops_of(choose_crops(canvas.photo(), [shapes[i]], by_hand, count)[0])
+  }
 }

@@ -3,7 +3,7 @@
 import ./rect { Rect }
 import ./rules { is_frame, is_in_range, is_part_of }
 
-// A higher score is better. Scores compare crops of one photograph, and mean nothing beyond it.
+// A higher score is better. Scores compare one shape's crops, and mean nothing beyond them.
 pub data Crop { area: Rect, score: Int }
 
 spec fn size_of(rect: Rect) -> Int {

@@ -33,9 +33,10 @@ const slice_divisor = 128
 // crop would charge for the subject in its middle, and an empty crop would score higher.
 const crop_slice_divisor = 32
 
-pub type Scorer { map: InterestMap, total_interest: Int, slice_reach: Int, subject: Rect? }
+// Each shape has its own scorer, since each keeps its own boxes. They share one map.
+pub type Scorer { map: Frozen<InterestMap>, total_interest: Int, slice_reach: Int, subject: Rect? }
 
-pub fn Scorer.new(take map: InterestMap, marks: [Mark]) -> Scorer {
+pub fn Scorer.new(take map: Frozen<InterestMap>, marks: [Mark]) -> Scorer {
   claim is_subject_of(result.subject, marks)
 
   total_interest = map.interest.sum(map.bounds)

@@ -3,7 +3,7 @@ import ./canvas { Canvas, red }
 import ./samples { Sketches, Small, essential, marks_in, uncut }
 
 fn scorer_of(canvas: Canvas, marks: [Mark] = []) -> Scorer {
-  Scorer(InterestMap(canvas.photo()), marks)
+  Scorer(Frozen.of(InterestMap(canvas.photo())), marks)
 }
 
 test "a subject scores best in the middle, then near an edge, and worst when it's left out" {
