@@ -59,7 +59,7 @@ func callLibrary(photo *image.RGBA, request Request) ([]Choice, error) {
 	list := (*C.newscrop_ChoiceList)(unsafe.Pointer(&result.anon0))
 	choices := make([]Choice, list.size)
 	for i, choice := range unsafe.Slice(list.data, list.size) {
-		choices[i] = fromChoice(&choice, request.Shapes[i], origin)
+		choices[i] = fromChoice(&choice, request.Shapes[i], origin, firstWanted(request))
 	}
 	return choices, nil
 }
@@ -76,7 +76,7 @@ func toShapes(shapes []Shape) C.newscrop_ShapeSlice {
 	return C.newscrop_ShapeSlice{data: unsafe.SliceData(list), size: C.size_t(len(list))}
 }
 
-// The essential boxes come first, which fromProblem relies on.
+// The essential boxes come first and the wanted ones last, which firstWanted and fromProblem rely on.
 func toMarks(request Request, origin image.Point) C.newscrop_MarkSlice {
 	var list []C.newscrop_Mark
 	for _, box := range request.Essential {
@@ -85,8 +85,14 @@ func toMarks(request Request, origin image.Point) C.newscrop_MarkSlice {
 	for _, box := range request.Uncut {
 		list = append(list, toMark(box.Sub(origin), C.newscrop_Protection_uncut))
 	}
+	for _, box := range request.Wanted {
+		list = append(list, toMark(box.Sub(origin), C.newscrop_Protection_wanted))
+	}
 	return C.newscrop_MarkSlice{data: unsafe.SliceData(list), size: C.size_t(len(list))}
 }
+
+// firstWanted returns the position of the first wanted box among the marks.
+func firstWanted(request Request) int { return len(request.Essential) + len(request.Uncut) }
 
 func toMark(box image.Rectangle, protection C.newscrop_Protection) C.newscrop_Mark {
 	return C.newscrop_Mark{
@@ -100,18 +106,22 @@ func toMark(box image.Rectangle, protection C.newscrop_Protection) C.newscrop_Ma
 	}
 }
 
-func fromChoice(choice *C.newscrop_Choice, shape Shape, origin image.Point) Choice {
+func fromChoice(choice *C.newscrop_Choice, shape Shape, origin image.Point, firstWanted int) Choice {
 	if choice.kind == C.newscrop_Choice_unavailable {
 		return Choice{Shape: shape, Reason: fromReason(*(*C.newscrop_Reason)(unsafe.Pointer(&choice.anon0)))}
 	}
 
-	list := (*C.newscrop_CropList)(unsafe.Pointer(&choice.anon0))
-	crops := make([]Crop, list.size)
-	for i, crop := range unsafe.Slice(list.data, list.size) {
+	selection := (*C.newscrop_Selection)(unsafe.Pointer(&choice.anon0))
+	crops := make([]Crop, selection.crops.size)
+	for i, crop := range unsafe.Slice(selection.crops.data, selection.crops.size) {
 		area := image.Rect(int(crop.area.left), int(crop.area.top), int(crop.area.right), int(crop.area.bottom))
 		crops[i] = Crop{Area: area.Add(origin), Score: int(crop.score)}
 	}
-	return Choice{Shape: shape, Crops: crops}
+	var leftOut []LeftOut
+	for _, lost := range unsafe.Slice(selection.left_out.data, selection.left_out.size) {
+		leftOut = append(leftOut, LeftOut{Index: int(lost.at) - firstWanted, Reason: fromReason(lost.reason)})
+	}
+	return Choice{Shape: shape, Crops: crops, LeftOut: leftOut}
 }
 
 func fromReason(reason C.newscrop_Reason) Reason {
@@ -138,7 +148,10 @@ func fromProblem(problem *C.newscrop_Problem, request Request) error {
 		if index() < len(request.Essential) {
 			return fmt.Errorf("%w: essential box %v", ErrBox, request.Essential[index()])
 		}
-		return fmt.Errorf("%w: uncut box %v", ErrBox, request.Uncut[index()-len(request.Essential)])
+		if index() < firstWanted(request) {
+			return fmt.Errorf("%w: uncut box %v", ErrBox, request.Uncut[index()-len(request.Essential)])
+		}
+		return fmt.Errorf("%w: wanted box %v", ErrBox, request.Wanted[index()-firstWanted(request)])
 	case C.newscrop_Problem_bad_count:
 		return ErrCount
 	}

@@ -22,7 +22,7 @@ func residentMegabytes(t *testing.T) int {
 	return resident * os.Getpagesize() >> 20
 }
 
-// Only the answer outlives a call in C's memory, so this asks for a long one, of about 3 MB.
+// Only the answer outlives a call in C's memory, so this asks for a long one, of about 6 MB.
 func TestACallFreesItsMemory(t *testing.T) {
 	// malloc keeps some of what each thread frees.
 	runtime.LockOSThread()

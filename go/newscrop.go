@@ -17,7 +17,7 @@ type Shape struct {
 	MinWidth int
 }
 
-// A Request says which crops are wanted. Its boxes are in the photograph's own coordinates, and
+// A Request says which crops to choose. Its boxes are in the photograph's own coordinates, and
 // must lie within its bounds.
 type Request struct {
 	Shapes []Shape
@@ -28,6 +28,10 @@ type Request struct {
 	// Uncut boxes are each wholly in a crop or wholly out of it.
 	Uncut []image.Rectangle
 
+	// Wanted boxes are never cut either, and are listed most important first. Each shape goes down
+	// the list, and keeps a box if any crop can hold it with those kept before it.
+	Wanted []image.Rectangle
+
 	// Count is the most crops to return for each shape. It must be at least 1.
 	Count int
 }
@@ -36,7 +40,7 @@ type Request struct {
 type Crop struct {
 	Area image.Rectangle
 
-	// Score is higher for a better crop. It may be negative, and only compares crops of one call.
+	// Score is higher for a better crop. It may be negative, and only compares one Choice's crops.
 	Score int
 }
 
@@ -66,10 +70,24 @@ func (r Reason) String() string {
 	return fmt.Sprintf("Reason(%d)", int(r))
 }
 
+// A LeftOut is a wanted box that's wholly out of every crop of a shape.
+type LeftOut struct {
+	// Index is the box's position in Request.Wanted, from 0.
+	Index int
+
+	// Reason is NoRoom or WouldCut. The boxes that a crop had to hold are this one, the essential
+	// ones, and the wanted ones kept before it.
+	Reason Reason
+}
+
 // A Choice is the answer for one shape. Its crops come best first.
 type Choice struct {
 	Shape Shape
 	Crops []Crop
+
+	// LeftOut lists, in order, the wanted boxes that the crops leave out. Any other is wholly in
+	// every crop. An unavailable shape lists none.
+	LeftOut []LeftOut
 
 	// Reason says why the shape is unavailable. It's zero if the shape is available.
 	Reason Reason

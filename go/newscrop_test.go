@@ -45,7 +45,7 @@ func mustChoose(t testing.TB, photo image.Image, request Request) []Choice {
 	return choices
 }
 
-// checkAnswer checks every crop against SPEC.md's rules, with Go's own geometry.
+// checkAnswer checks every crop and every reason against the rules, with Go's own geometry.
 func checkAnswer(t testing.TB, bounds image.Rectangle, request Request, choices []Choice, err error) {
 	t.Helper()
 	if err != nil || len(choices) != len(request.Shapes) {
@@ -63,6 +63,7 @@ func checkAnswer(t testing.TB, bounds image.Rectangle, request Request, choices 
 		if choice.Reason != reason {
 			t.Errorf("%v should have the reason %v", choice, reason)
 		}
+		checkLeftOut(t, bounds, request, choice)
 		for at, crop := range choice.Crops {
 			area := crop.Area
 			for _, earlier := range choice.Crops[:at] {
@@ -88,6 +89,26 @@ func checkAnswer(t testing.TB, bounds image.Rectangle, request Request, choices 
 				}
 			}
 		}
+	}
+}
+
+// checkLeftOut works out the list that's true of the choice's crops, and compares it with the one given.
+func checkLeftOut(t testing.TB, bounds image.Rectangle, request Request, choice Choice) {
+	t.Helper()
+	var want []LeftOut
+	kept := slices.Clone(request.Essential)
+	for i, box := range request.Wanted {
+		switch {
+		case !slices.ContainsFunc(choice.Crops, func(crop Crop) bool { return !box.In(crop.Area) }):
+			kept = append(kept, box)
+		case !slices.ContainsFunc(choice.Crops, func(crop Crop) bool { return box.Overlaps(crop.Area) }):
+			want = append(want, LeftOut{i, reasonToLose(bounds, choice.Shape, append(kept, box))})
+		default:
+			t.Errorf("wanted box %v is cut, or is in only some of %v", box, choice.Crops)
+		}
+	}
+	if !slices.Equal(choice.LeftOut, want) {
+		t.Errorf("%v should leave out %v", choice, want)
 	}
 }
 
@@ -249,6 +270,8 @@ func TestBadRequestsAreRefused(t *testing.T) {
 		{photo, Request{Shapes: []Shape{{1, 1, 0}, {7, 0, 0}}, Count: 1}, ErrShape, "Width:7"},
 		{photo, Request{Essential: outside, Uncut: good, Count: 1}, ErrBox, "essential box (9,10)-(20,20)"},
 		{photo, Request{Essential: good, Uncut: outside, Count: 1}, ErrBox, "uncut box (9,10)-(20,20)"},
+		{photo, Request{Uncut: outside, Wanted: good, Count: 1}, ErrBox, "uncut box (9,10)-(20,20)"},
+		{photo, Request{Uncut: good, Wanted: []image.Rectangle{image.Rect(20, 20, 20, 30)}, Count: 1}, ErrBox, "wanted box (20,20)-(20,30)"},
 	} {
 		if _, err := Choose(c.photo, c.request); !errors.Is(err, c.want) || !strings.Contains(err.Error(), c.detail) {
 			t.Errorf("%+v: got %v, want %v with %q", c.request, err, c.want, c.detail)
@@ -310,6 +333,7 @@ func TestGoroutinesCanShareAPhoto(t *testing.T) {
 	var group sync.WaitGroup
 	for range 16 {
 		request := Request{Shapes: deskShapes, Uncut: randomBoxes(rng, photo.Rect, 5, 100), Count: 3}
+		request.Wanted = randomBoxes(rng, photo.Rect, rng.Intn(5), 100)
 		want := mustChoose(t, photo, request)
 		group.Add(1)
 		go func() {

@@ -1,0 +1,107 @@
+package newscrop
+
+import (
+	"errors"
+	"image"
+	"math/rand"
+	"slices"
+	"strings"
+	"testing"
+)
+
+var bannerSquareStrip = []Shape{{Width: 3, Height: 1}, {Width: 1, Height: 1}, {Width: 1, Height: 3}}
+
+func boxAt(x, y, width, height int) image.Rectangle { return image.Rect(x, y, x+width, y+height) }
+
+// markByHand goes down the wanted boxes as the desk used to, making each essential if the shape is
+// then still available, and uncut if not.
+func markByHand(request Request, isAvailable func(Request) bool) Request {
+	marked := request
+	marked.Uncut, marked.Wanted = slices.Concat(request.Uncut, request.Wanted), nil
+	for _, box := range request.Wanted {
+		tried := marked
+		tried.Essential = append(slices.Clone(marked.Essential), box)
+		if isAvailable(tried) {
+			marked = tried
+		}
+	}
+	return marked
+}
+
+// Small photographs are marked by a search of every rectangle, and larger ones by asking Choose.
+func TestWantedBoxesGetTheCropsThatMarkingByHandDoes(t *testing.T) {
+	for side, times := range map[int]int{16: 2000, 400: 100} {
+		rng := rand.New(rand.NewSource(7))
+		seen := map[Reason]int{}
+		for range times {
+			bounds := boxAt(rng.Intn(99)-50, rng.Intn(99)-50, 1+rng.Intn(side), 1+rng.Intn(side))
+			photo, shape := noisyPhoto(rng, bounds), Shape{1 + rng.Intn(3), 1 + rng.Intn(3), rng.Intn(side / 3)}
+			request := Request{
+				Shapes:    []Shape{shape},
+				Essential: randomBoxes(rng, bounds, rng.Intn(2), side/4),
+				Uncut:     randomBoxes(rng, bounds, rng.Intn(3), side/2),
+				Wanted:    randomBoxes(rng, bounds, 1+rng.Intn(8), side/4),
+				Count:     3,
+			}
+			byHand := markByHand(request, func(tried Request) bool {
+				if side == 16 {
+					return anyCropQualifies(bounds, shape, tried)
+				}
+				return mustChoose(t, photo, tried)[0].Available()
+			})
+
+			got, want := mustChoose(t, photo, request)[0], mustChoose(t, photo, byHand)[0]
+			if !slices.Equal(got.Crops, want.Crops) || got.Reason != want.Reason {
+				t.Errorf("%+v in %v: got %v, want %v", request, bounds, got, want)
+			}
+			seen[0] += len(byHand.Essential) - len(request.Essential)
+			for _, lost := range got.LeftOut {
+				seen[lost.Reason]++
+			}
+		}
+		if min(seen[0], seen[NoRoom], seen[WouldCut]) < times/10 {
+			t.Errorf("the requests were too one-sided to show much: %v", seen)
+		}
+	}
+}
+
+func TestABadWantedBoxIsNamed(t *testing.T) {
+	photo := image.NewRGBA(image.Rect(0, 0, 300, 100))
+	request := Request{
+		Shapes:    bannerSquareStrip,
+		Essential: []image.Rectangle{boxAt(10, 40, 20, 20)},
+		Uncut:     []image.Rectangle{boxAt(100, 40, 20, 20)},
+		Wanted:    []image.Rectangle{boxAt(50, 40, 20, 20), boxAt(290, 40, 11, 20)},
+		Count:     3,
+	}
+	if _, err := Choose(photo, request); !errors.Is(err, ErrBox) || !strings.HasSuffix(err.Error(), "wanted box (290,40)-(301,60)") {
+		t.Errorf("got error %v", err)
+	}
+	request.Wanted[1] = boxAt(290, 40, 10, 20)
+	mustChoose(t, photo, request)
+}
+
+// team returns four rows of ten faces, from the top, for a photograph of 6000 by 4000.
+func team() []image.Rectangle {
+	boxes := make([]image.Rectangle, 40)
+	for i := range boxes {
+		boxes[i] = boxAt(300+i%10*550, 800+i/10*600, 200, 260)
+	}
+	return boxes
+}
+
+func TestEachShapeKeepsWhatFitsOfATeam(t *testing.T) {
+	photo := image.NewRGBA(image.Rect(0, 0, 6000, 4000))
+	choices := mustChoose(t, photo, Request{Shapes: bannerSquareStrip, Wanted: team(), Count: 3})
+	for at, kept := range []struct{ rows, columns int }{{3, 10}, {4, 7}, {4, 3}} {
+		var want []LeftOut
+		for i := range 40 {
+			if i/10 >= kept.rows || i%10 >= kept.columns {
+				want = append(want, LeftOut{i, NoRoom})
+			}
+		}
+		if !slices.Equal(choices[at].LeftOut, want) {
+			t.Errorf("%v should leave out %v", choices[at], want)
+		}
+	}
+}
