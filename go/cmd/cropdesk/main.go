@@ -68,6 +68,9 @@ func cropPhoto(options options, stdout io.Writer) error {
 				return err
 			}
 		}
+		for _, lost := range choice.LeftOut {
+			fmt.Fprintf(stdout, "%d:%d leaves out wanted %d: %v\n", width, height, lost.Index+1, lost.Reason)
+		}
 	}
 	return nil
 }

@@ -13,6 +13,7 @@ import (
 	"os"
 	"os/exec"
 	"path/filepath"
+	"regexp"
 	"strings"
 	"testing"
 )
@@ -120,6 +121,7 @@ func TestOptions(t *testing.T) {
 		{"-shape 1:1 -count 4", 0, "1:1 #4 "},
 		{"-shape 1:1 -uncut 0,0,299,120", 0, "1:1 #1 299,"},
 		{"-uncut 270,0,30,121", 1, "uncut box (270,0)-(300,121)"},
+		{"-wanted 270,0,30,121", 1, "wanted box (270,0)-(300,121)"},
 		{"-shape 0:1", 1, "a shape needs"},
 		{"-count 0", 1, "at least 1"},
 		{"-shape 16x9", 2, "expected 2 numbers"},
@@ -146,12 +148,52 @@ func TestAnUnavailableShapeSaysWhy(t *testing.T) {
 	for options, want := range map[string]string{
 		"-essential 200,40,20,20":                "1:1 unavailable: no room\n",
 		"-essential 200,40,20,20 -min-width 101": "1:1 unavailable: too small\n",
+		"-wanted 25,45,150,10":                   "1:1 unavailable: would cut\n",
 		"-uncut 25,45,150,10":                    "1:1 unavailable: would cut\n",
 	} {
 		args := strings.Fields("-shape 1:1 -essential 10,40,20,20 " + options)
 		if status, stdout, stderr := cropdesk(append(args, photo)...); status != 0 || stdout != want {
 			t.Errorf("%s: got status %d, %q and %q", options, status, stdout, stderr)
 		}
+	}
+}
+
+func TestAStripKeepsTheFirstFaceOfAHandshake(t *testing.T) {
+	photo := writeBlank(t, 6000, 4000)
+	for _, lefts := range [][]int{{1440, 4040}, {4040, 1440}} {
+		tops := map[int]int{1440: 900, 4040: 950}
+		var args []string
+		var faces []image.Rectangle
+		for _, left := range lefts {
+			args = append(args, "-wanted", fmt.Sprintf("%d,%d,520,676", left, tops[left]))
+			faces = append(faces, image.Rect(0, 0, 520, 676).Add(image.Pt(left, tops[left])))
+		}
+		status, stdout, stderr := cropdesk(append(args, photo)...)
+		crops, isListed := strings.CutSuffix(stdout, "\n1:3 leaves out wanted 2: no room\n")
+		if status != 0 || !isListed || strings.Count(stdout, " #1 ") != 3 {
+			t.Fatalf("got status %d, %q and %q", status, stdout, stderr)
+		}
+
+		for _, line := range strings.Split(crops, "\n") {
+			var shape string
+			var rank, x, y, width, height int
+			if _, err := fmt.Sscanf(line, "%s #%d %d,%d,%d,%d", &shape, &rank, &x, &y, &width, &height); err != nil {
+				t.Fatalf("%q: %v", line, err)
+			}
+			area := image.Rect(x, y, x+width, y+height)
+			if !faces[0].In(area) || shape == "1:3" && faces[1].Overlaps(area) || shape != "1:3" && !faces[1].In(area) {
+				t.Errorf("%q has the wrong faces of %v", line, faces)
+			}
+		}
+	}
+}
+
+func TestBoxesLeftOutFollowTheirShapeAndCountOnlyWantedOnes(t *testing.T) {
+	args := strings.Fields("-count 1 -shape 1:1 -shape 3:1 -uncut 0,0,1,1 -wanted 10,40,20,20 -wanted 25,45,150,10")
+	status, stdout, stderr := cropdesk(append(args, writeBlank(t, 300, 100))...)
+	want := regexp.MustCompile(`^1:1 #1 .*\n1:1 leaves out wanted 1: would cut\n1:1 leaves out wanted 2: no room\n3:1 #1 .*\n$`)
+	if status != 0 || !want.MatchString(stdout) {
+		t.Errorf("got status %d, %q and %q", status, stdout, stderr)
 	}
 }
 

@@ -29,12 +29,13 @@ func parseOptions(args []string, stderr io.Writer) (options, error) {
 	flags := flag.NewFlagSet("cropdesk", flag.ContinueOnError)
 	flags.SetOutput(stderr)
 	flags.Usage = func() {
-		fmt.Fprintln(stderr, "Usage: cropdesk [options] PHOTO\n-shape, -essential and -uncut may be repeated.")
+		fmt.Fprintln(stderr, "Usage: cropdesk [options] PHOTO\n-shape, -essential, -uncut and -wanted may be repeated.")
 		flags.PrintDefaults()
 	}
 	flags.Func("shape", "proportions, as `W:H` (default 3:1, 1:1 and 1:3)", addShape(&request.Shapes))
 	flags.Func("essential", "a box, as `X,Y,W,H`, that every crop contains", addBox(&request.Essential))
 	flags.Func("uncut", "a box, as `X,Y,W,H`, that no crop cuts", addBox(&request.Uncut))
+	flags.Func("wanted", "a box, as `X,Y,W,H`, to keep if it fits and never cut (most important first)", addBox(&request.Wanted))
 	flags.IntVar(&request.Count, "count", 3, "the most crops for each shape")
 	minWidth := flags.Int("min-width", 0, "the least width of a crop, in pixels")
 	flags.StringVar(&parsed.outFolder, "out", "", "a `folder` to save the crops in")
