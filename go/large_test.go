@@ -114,6 +114,37 @@ func BenchmarkChoose24Megapixels(b *testing.B) {
 	}
 }
 
+// With open sky above a crowd, large crops qualify, and every size has to be ruled out for each box.
+// That's the slowest kind of list that's known.
+func BenchmarkWantedIn24Megapixels(b *testing.B) {
+	rng := rand.New(rand.NewSource(5))
+	photo := noisyPhoto(rng, image.Rect(0, 0, 6000, 4000))
+	underSky := func(columns, rows int) []image.Rectangle {
+		boxes := crowd(image.Rect(0, 0, 6000, 2500), columns, rows)
+		for i := range boxes {
+			boxes[i] = boxes[i].Add(image.Pt(0, 1500))
+		}
+		return boxes
+	}
+	for _, c := range []struct {
+		name   string
+		wanted []image.Rectangle
+	}{
+		{"team of 40", team()},
+		{"100 faces", faces(rng, photo.Rect, 100)},
+		{"300 faces", faces(rng, photo.Rect, 300)},
+		{"500 faces", faces(rng, photo.Rect, 500)},
+		{"crowd of 40 under sky", underSky(8, 5)},
+		{"crowd of 100 under sky", underSky(20, 5)},
+		{"crowd of 300 under sky", underSky(30, 10)},
+		{"crowd of 500 under sky", underSky(50, 10)},
+	} {
+		b.Run(c.name, func(b *testing.B) {
+			timeRequest(b, photo, Request{Shapes: bannerSquareStrip, Wanted: c.wanted, Count: 3})
+		})
+	}
+}
+
 // timeRequest stops the clock while it checks each answer, which is slow for a long one.
 func timeRequest(b *testing.B, photo image.Image, request Request) {
 	for range b.N {
