@@ -172,7 +172,7 @@ fn forbidden_block(mark: Mark, crop: Rect, corners: Rect) -> Rect {
   // The crop can get past an uncut or wanted box, but never past an essential one.
   var block = match mark.protection {
     :essential => Rect { ..crop, right: corners.right, bottom: corners.bottom }
-    :uncut | :wanted => Rect { ..crop, right: box.right, bottom: box.bottom }
+    else => Rect { ..crop, right: box.right, bottom: box.bottom }
   }
 
   // Unless it has already passed the box's left or top edge, it may take the box in before that.

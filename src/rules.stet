@@ -96,7 +96,7 @@ pub fn Mark.forbids(self, crop: Rect) -> Bool {
 
   match @protection {
     :essential => true
-    :uncut | :wanted => not crop.intersection(@box).is_empty()
+    else => not crop.intersection(@box).is_empty()
   }
 }
 
