@@ -4,8 +4,8 @@
 import ./fit { largest_fit }
 import ./rect { Rect }
 import ./rules {
-  Mark, Shape, encloses_essentials, has_shape, is_frame, is_part_of, is_shape, is_within, qualifies,
-  subject_of,
+  Mark, Shape, encloses_essentials, has_shape, holds, is_frame, is_part_of, is_shape, is_within,
+  qualifies, subject_of,
 }
 
 // `too_small`: the photograph holds no crop of the shape and its least width.
@@ -46,6 +46,13 @@ pub fn why_unavailable(photo: Rect, shape: Shape, marks: [Mark]) -> Reason {
 
 // Explains a subject that no qualifying crop holds.
 fn why_not_held(photo: Rect, shape: Shape, subject: Rect?) -> Reason {
+  proved require is_frame(photo), is_shape(shape)
+  proved require if subject is some(box) { is_part_of(box, photo) }
+  claim result is :no_room | :would_cut
+  claim (result is :would_cut) == any crop: Rect {
+    is_part_of(crop, photo) and has_shape(crop, shape) and holds(crop, subject)
+  }
+
   if largest_fit(photo, shape, [], subject) is none { :no_room } else { :would_cut }
 }
 
@@ -114,6 +121,22 @@ pub fn list_left_out(photo: Rect, shape: Shape, marks: [Mark]) -> List<LeftOut> 
   var largest = largest_fit(photo, shape, marks) else return []
   var subject = subject_of(marks), left_out = List<LeftOut>()
   for at, mark in marks {
+    invariant if subject is some(box) { is_part_of(box, photo) }
+    invariant every lost in left_out { lost.at < at }
+    invariant every crop: Rect {
+      holds(crop, subject)
+        == (encloses_essentials(crop, marks) and holds_kept(crop, marks, left_out, at))
+    }
+
+    invariant qualifies(largest, photo, shape, marks) and holds(largest, subject)
+    invariant every crop: Rect {
+      if qualifies(crop, photo, shape, marks) and holds(crop, subject) {
+        crop.right - crop.left <= largest.right - largest.left
+      }
+    }
+
+    invariant is_justified(left_out, photo, shape, marks)
+
     if mark.protection is not :wanted { continue }
 
     grown = mark.box.union(subject else mark.box)
@@ -121,7 +144,15 @@ pub fn list_left_out(photo: Rect, shape: Shape, marks: [Mark]) -> List<LeftOut> 
       largest = crop
       subject = grown
     } else {
-      left_out.push(LeftOut { at, reason: why_not_held(photo, shape, grown) })
+      lost = LeftOut { at, reason: why_not_held(photo, shape, grown) }
+      prove every crop: Rect {
+        is_within(grown, crop)
+          == (encloses_essentials(crop, marks) and holds_too(crop, marks, left_out, at))
+      }
+
+      prove had_to_go(lost, photo, shape, marks, left_out)
+      proof stays_justified(left_out, lost, photo, shape, marks)
+      left_out.push(lost)
     }
   }
 
@@ -148,4 +179,28 @@ pub fn settle(marks: [Mark], left_out: [LeftOut]) -> List<Mark> {
       protection: if left_out.any(lost => lost.at == at) { :uncut } else { :essential },
     }
   })
+}
+
+// Whether a box had to go depends only on the boxes before it, so listing a later one changes
+// nothing.
+proof fn stays_justified(
+  left_out: [LeftOut],
+  next: LeftOut,
+  photo: Rect,
+  shape: Shape,
+  marks: [Mark],
+) {
+  require is_justified(left_out, photo, shape, marks),
+    had_to_go(next, photo, shape, marks, left_out)
+  require every lost in left_out { lost.at < next.at }
+  claim is_justified(left_out + [next], photo, shape, marks)
+
+  prove every lost in left_out + [next] {
+    had_to_go(lost, photo, shape, marks, left_out + [next])
+  } by {
+    prove every crop: Rect {
+      holds_too(crop, marks, left_out + [next], lost.at)
+        == holds_too(crop, marks, left_out, lost.at)
+    }
+  }
 }
