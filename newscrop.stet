@@ -79,6 +79,22 @@ spec fn shows_just_the_kept(area: Rect, marks: [Mark], left_out: [LeftOut]) -> B
   }
 }
 
+// The harm: a shape loses no subject if there's a rectangle that could have shown them all.
+pub proof fn nothing_is_lost_needlessly(
+  choice: Choice,
+  area: Rect,
+  whole: Rect,
+  shape: Shape,
+  marks: [Mark],
+  count: Int,
+) {
+  require is_right(choice, whole, shape, marks, count), qualifies(area, whole, shape, marks)
+  require every mark in marks { mark.protection is :uncut or is_within(mark.box, area) }
+  claim choice is :available(selection) and selection.left_out.is_empty()
+
+  if left_out_of(choice).size > 0 { prove left_out_of(choice)[0].at < marks.size }
+}
+
 spec fn left_out_of(choice: Choice) -> [LeftOut] {
   :available(selection) = choice else return []
   selection.left_out
