@@ -91,8 +91,6 @@ pub proof fn nothing_is_lost_needlessly(
   require is_right(choice, whole, shape, marks, count), qualifies(area, whole, shape, marks)
   require every mark in marks { mark.protection is :uncut or is_within(mark.box, area) }
   claim choice is :available(selection) and selection.left_out.is_empty()
-
-  if left_out_of(choice).size > 0 { prove left_out_of(choice)[0].at < marks.size }
 }
 
 spec fn left_out_of(choice: Choice) -> [LeftOut] {

@@ -135,6 +135,7 @@ pub fn list_left_out(photo: Rect, shape: Shape, marks: [Mark]) -> List<LeftOut> 
       }
     }
 
+    // A box that had to go stays that way, since only the boxes before it decided that.
     invariant is_justified(left_out, photo, shape, marks)
 
     if mark.protection is not :wanted { continue }
