@@ -1,8 +1,9 @@
 # newscrop
 
 A library that a Go service calls to choose crops for news photos. You pass it pixels, the shapes
-that you want, and the boxes that an editor has marked as essential or not to be cut. For each shape
-it returns the best distinct crops, or says that the shape is unavailable.
+that you want, and the boxes that an editor has marked as essential, wanted or not to be cut. For
+each shape it returns the best distinct crops and the wanted boxes that they leave out, or says why
+the shape is unavailable.
 
 ## Build it and try it
 You need Stet, Go 1.22 or later, and a C compiler for cgo.
@@ -22,6 +23,31 @@ comes with Go, and a box for each face. It prints each crop as X,Y,W,H, and save
 1:3 #1 108,1,34,102 score 218557
 ```
 
+## Keep the subjects that fit
+A wanted box means "keep this if you can, and never cut it", so one marking serves every shape. List
+them most important first. Each shape goes down the list, and keeps a box if any crop can hold it
+with those kept before it, however small that crop is. Set a least width to prevent tiny ones.
+```sh
+../tmp/cropdesk -count 1 -wanted 112,10,24,30 -wanted 14,15,26,26 \
+  "$(go env GOROOT)/src/image/testdata/video-001.png"
+```
+The banner holds both speakers, and the other shapes keep the first:
+```text
+3:1 #1 0,10,150,50 score 150415
+1:1 #1 47,0,103,103 score 424190
+1:1 leaves out wanted 2: no room
+1:3 #1 108,1,34,102 score 218557
+1:3 leaves out wanted 2: no room
+```
+An unavailable shape prints as `1:3 unavailable: no room`, and lists no boxes. Scores only compare
+crops of one shape.
+
+| Reason | A box is left out because | A shape is unavailable because |
+|-|-|-|
+| too small (`TooSmall`) | | the photograph holds no crop of that shape and least width |
+| no room (`NoRoom`) | no crop of that shape and least width holds it with the essential boxes and those kept before it | no such crop holds all the essential boxes |
+| would cut (`WouldCut`) | some do, but each cuts an uncut or wanted box | some do, but each cuts an uncut or wanted box |
+
 ## Call it from Go
 In your go.mod, require `newscrop v0.0.0`, and replace it with the path of the go/ folder.
 ```go
@@ -29,14 +55,20 @@ choices, err := newscrop.Choose(photo, newscrop.Request{
 	Shapes:    []newscrop.Shape{{Width: 16, Height: 9, MinWidth: 1200}, {Width: 1, Height: 1}},
 	Essential: []image.Rectangle{image.Rect(2400, 900, 3000, 1700)},
 	Uncut:     []image.Rectangle{image.Rect(4100, 1000, 4600, 1600)},
+	Wanted:    []image.Rectangle{image.Rect(1440, 900, 1960, 1576), image.Rect(300, 950, 820, 1626)},
 	Count:     3,
 })
 if err != nil {
 	return err
 }
 for _, choice := range choices {
-	if choice.Available() {
-		fmt.Println(choice.Shape, choice.Crops[0].Area)
+	if !choice.Available() {
+		fmt.Println(choice.Shape, "is unavailable:", choice.Reason)
+		continue
+	}
+	fmt.Println(choice.Shape, choice.Crops[0].Area)
+	for _, lost := range choice.LeftOut {
+		fmt.Println("leaves out", lost.Index, lost.Reason) // An index into Wanted, from 0.
 	}
 }
 ```
@@ -46,15 +78,29 @@ Any number of goroutines may call it at once. On one core, three shapes from a 2
 A call has no time limit, and can't be canceled, so limit what you pass on from outside. Time grows
 faster than the number of boxes, whether they overlap or are scattered: about a second or less for
 250, 4 to 17 s for 1,000, and 30 to 70 s for 2,000. A `Count` in the tens of thousands takes several
-seconds too, if the boxes leave that many crops. `go test -bench .` in go/ times such requests.
+seconds too, if the boxes leave that many crops.
+
+With wanted boxes, three shapes from 24 megapixels take about this long. A team of 40 takes 0.1 s.
+
+| Wanted boxes | Small faces, scattered | An overlapping crowd under open sky |
+|-:|-:|-:|
+| 40 | 0.1 s | 0.15 s |
+| 100 | 0.1 s | 0.4 s |
+| 300 | 0.2 s | 4 to 7 s |
+| 500 | 1 s | 17 s |
+
+The crowd is the slowest kind of list that's known, since every size has to be ruled out for each
+box. `go test -bench .` in go/ times such requests, and checks each answer with the clock stopped.
 
 ## How it chooses
 1. It maps interest, from detail and color contrast, into running-sum tables (src/interest.stet).
-2. It finds the largest size at which a crop qualifies, searching to the pixel (src/fit.stet).
-3. It slides windows of that size, and down to half of it, over the picture (src/candidates.stet).
-4. A window scores for the interest that it keeps and for centering it and the essential boxes. It
+2. It settles which wanted boxes the shape keeps (src/subjects.stet). From here on those count as
+   essential, and the others as uncut.
+3. It finds the largest size at which a crop qualifies, searching to the pixel (src/fit.stet).
+4. It slides windows of that size, and down to half of it, over the picture (src/candidates.stet).
+5. A window scores for the interest that it keeps and for centering it and the essential boxes. It
    loses for dull area, and for edges that slice through detail (src/score.stet).
-5. It takes the best windows, and passes over near copies of better ones (src/ranking.stet).
+6. It takes the best windows, and passes over near copies of better ones (src/ranking.stet).
 
 It doesn't recognize faces, so a bold sign can outscore one that isn't marked. Without its boxes,
 the example's best banner shows the lectern, and neither speaker's head.
@@ -64,14 +110,20 @@ Every call of `choose_crops`, the function behind `Choose`, comes to an end. The
 that ends in an answer or a refusal:
 - Every crop lies inside the photograph, has exactly the requested proportions, and is at least as
   wide as you asked.
-- Every crop contains every essential box, and has each uncut box wholly in or wholly out.
+- Every crop contains every essential box, and has each uncut or wanted box wholly in or wholly out.
 - A shape is unavailable exactly when no rectangle at all, of any size or position, keeps those
   rules. Otherwise it gets at least one crop, and no more than you asked for.
+- A wanted box is left out only if no rectangle at all keeps those rules and holds it with the boxes
+  kept before it. So if one rectangle could show them all, none is left out.
+- A wanted box that's listed is wholly out of every crop of that shape, and any other is wholly in
+  every one. They're listed once each and in order.
+- Each reason, for a box or for a shape, is the one that the table above gives.
 - A shape's crops are in order of score, with ties going to the one nearest the center. No two share
   more than two thirds of the area that they cover together.
 - They're the best of the windows tried. A window is passed over only for a near copy that ranks as
   high, or because the list is full of crops that do. So a list is short only if every window left
-  is a near copy of a crop in it.
+  is a near copy of a crop in it. For the windows and scores, here and below, the wanted boxes that
+  the shape keeps count as essential, and the others as uncut.
 - The sizes tried include the largest that qualifies, and each sixteenth less down to half of it,
   widened as little as the shape needs. One at which no crop qualifies has no windows, and no window
   is under half.
@@ -84,10 +136,10 @@ that ends in an answer or a refusal:
 - A request is refused exactly when its photograph, a shape, a box or its count is malformed, and
   the refusal names a part that is.
 
-Checking the request, finding the windows and ranking them are also proved never to overflow or
-panic. The proofs stop at `choose_crops`, and don't cover its time or running out of memory. They
-would all still hold if reading the pixels or scoring panicked, so it's only tested that a
-well-formed request gets an answer.
+Checking the request, settling the wanted boxes, finding the windows and ranking them are also
+proved never to overflow or panic. The proofs stop at `choose_crops`, and don't cover its time or
+running out of memory. They would all still hold if reading the pixels or scoring panicked, so it's
+only tested that a well-formed request gets an answer.
 
 "Best" means the best of the windows tried, and not of all rectangles. A smaller crop, or one
 between two steps, may score higher or be distinct from all that you get.
@@ -98,9 +150,12 @@ between two steps, may score higher or be distinct from all that you get.
 - That high scores go to good crops is tested on painted scenes, including that the best crop shows
   a lone subject in photographs of up to 12:1. The weights were set by eye.
 - That windows start flush with each edge and at the center is tested.
-- The Go package and cropdesk are tested, including coordinates, errors, availability against a
-  search of every rectangle, calls from many goroutines, a photograph of 100 megapixels and the
-  cropdesk example above. `go test ./...` in go/ runs those tests. On Linux, one also checks that a
-  call frees its memory.
+- That a shape gets the very same crops, in the same order, as with its boxes marked essential and
+  uncut by hand is tested. The proofs leave open the order of crops that tie in both score and
+  distance from the center.
+- The Go package and cropdesk are tested, including coordinates, errors, reasons, the numbering of
+  wanted boxes, availability and what's kept against a search of every rectangle, calls from many
+  goroutines, a photograph of 100 megapixels and the cropdesk examples above. `go test ./...` in go/
+  runs those tests. On Linux, one also checks that a call frees its memory.
 - In reading the pixels, mapping interest and scoring, indexes and overflow are checked as the
   library runs. If a check failed, `Choose` would return an error.

@@ -131,6 +131,7 @@ func BenchmarkWantedIn24Megapixels(b *testing.B) {
 		wanted []image.Rectangle
 	}{
 		{"team of 40", team()},
+		{"40 faces", faces(rng, photo.Rect, 40)},
 		{"100 faces", faces(rng, photo.Rect, 100)},
 		{"300 faces", faces(rng, photo.Rect, 300)},
 		{"500 faces", faces(rng, photo.Rect, 500)},

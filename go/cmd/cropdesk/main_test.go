@@ -97,7 +97,7 @@ func TestTheBuiltCommandSavesEachCropThatItPrints(t *testing.T) {
 }
 
 // This is the one test on a real photograph, and the one that sees exact scores arrive in Go.
-func TestTheExampleInTheReadme(t *testing.T) {
+func TestTheExamplesInTheReadme(t *testing.T) {
 	root, err := exec.Command("go", "env", "GOROOT").Output()
 	if err != nil {
 		t.Fatal(err)
@@ -105,6 +105,14 @@ func TestTheExampleInTheReadme(t *testing.T) {
 	photo := filepath.Join(strings.TrimSpace(string(root)), "src/image/testdata/video-001.png")
 	status, stdout, stderr := cropdesk("-count", "1", "-essential", "112,10,24,30", "-uncut", "14,15,26,26", photo)
 	want := "3:1 #1 0,10,150,50 score 112126\n1:1 #1 47,0,103,103 score 424190\n1:3 #1 108,1,34,102 score 218557\n"
+	if status != 0 || stdout != want {
+		t.Errorf("got status %d, %q and %q", status, stdout, stderr)
+	}
+
+	status, stdout, stderr = cropdesk("-count", "1", "-wanted", "112,10,24,30", "-wanted", "14,15,26,26", photo)
+	want = "3:1 #1 0,10,150,50 score 150415\n" +
+		"1:1 #1 47,0,103,103 score 424190\n1:1 leaves out wanted 2: no room\n" +
+		"1:3 #1 108,1,34,102 score 218557\n1:3 leaves out wanted 2: no room\n"
 	if status != 0 || stdout != want {
 		t.Errorf("got status %d, %q and %q", status, stdout, stderr)
 	}
