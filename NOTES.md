@@ -1,7 +1,13 @@
 # Notes
 
 ## Open questions
-None.
+- **What should a shape do if none of its crops can leave the whole margin?** The ticket on margins
+  has every crop leave it, but rules 5 and 10 don't let that cost a shape or a wanted subject. So
+  the margin gives way (rules 13 and 14). With the essential box 100,40,20,20 in a photograph of 300
+  by 100, a square that's asked for 41 pixels leaves 40. To refuse the shape or drop a subject
+  instead, the owner would have to change rules 5 and 10.
+- **Should the answer say when a shape leaves less than the margin?** It doesn't, since the ticket
+  has cropdesk print the same kinds of line as before. A caller has to compare crops with boxes.
 
 ## Rules that must always hold
 1. Every crop lies inside the photograph.
@@ -24,6 +30,16 @@ None.
     shape, any other is wholly in every one, and each reason is the right one.
 12. A shape's crops, with their order and scores, are those that it would get with the wanted boxes
     that it keeps marked essential, and the others uncut. Rules 7 to 9 go by those marks.
+13. A margin never costs me a shape or a subject. Which shapes are available, which wanted boxes
+    they keep, and each reason are the same whatever margin I ask for.
+14. Every crop leaves my margin between each subject and each of its four edges, or goes right to
+    the photograph's edge where that's nearer. A shape's subjects are the essential boxes and the
+    wanted ones that it keeps. Only if no crop that holds them and keeps rules 1 to 4 could do that
+    does the shape leave less, and then it leaves the largest margin that one could. Rules 7 to 9 go
+    by the crops that leave this room.
+15. With a margin of 0, or for a shape that has no subjects, I get the answer that I would without
+    a margin.
+16. A crop has the same score, whatever margin I ask for.
 
 ## Other rules
 - Each shape goes down the wanted boxes by itself. One earlier box outranks any number of later
@@ -35,9 +51,13 @@ None.
   photograph holds no crop of that shape and least width; *no room*, if no such crop holds all the
   essential boxes; and *would cut*.
 - Go gives a box that's left out by its index in `Request.Wanted`, from 0. cropdesk counts from 1.
+- A margin that has to shrink does so for that shape alone, and by the same amount for all of its
+  subjects and edges. So one tight side can leave the other three with less than they had space for.
+- Uncut boxes get no margin, and nor do wanted boxes that are left out. An edge may touch one.
 - Scores only compare crops of one shape, since each shape centers the boxes that it keeps.
 - There's no least size unless the caller sets one, so crowded boxes can leave a crop of only a few
-  pixels. A shape takes such a crop if that's the only way to keep a wanted box.
+  pixels. A shape takes such a crop if that's the only way to keep a wanted box, or to leave the
+  margin.
 - There's no limit on boxes, count or time. People mark the boxes, a few hundred at most.
 - Only whole multiples of a shape in lowest terms are exact. So 16:9 from a photograph 1,000 pixels
   wide is at most 992 wide, and 1001:1000 is unavailable there.
@@ -51,8 +71,8 @@ None.
 - An uncut box changes no crop's score. It only rules out those that would cut it.
 - Boxes that contradict each other make shapes unavailable, and aren't an error.
 - A request is refused for an empty photograph, a side of a photograph or a shape that isn't from 1
-  to 2,147,483,647, a negative least width, or a count below 1. So is a Go image that's nil, or that
-  panics when its pixels are read.
+  to 2,147,483,647, a negative least width, a count below 1, or a negative margin. So is a Go image
+  that's nil, or that panics when its pixels are read. No margin is too large.
 - A box that's empty or sticks out of the photograph is refused too, and never clipped. The error
   names it, as an essential, uncut or wanted box.
 - A shape gets fewer crops than were asked for only if every other window that was tried is a near
