@@ -80,3 +80,33 @@ pub data SmallShape { width: Term, height: Term, min_width: Term }
 pub fn SmallShape.shape(self) -> Shape {
   Shape { width: @width, height: @height, min_width: @min_width }
 }
+
+pub type SmallMargin = Int where 0 <= it <= 13
+
+// Follows the ticket's words, edge by edge.
+fn is_roomy(crop: Rect, width: Int, height: Int, marks: [Mark], margin: Int) -> Bool {
+  marks.filter(mark => mark.protection is :essential).all(mark => {
+    (mark.box.left - crop.left >= margin or crop.left == 0)
+      and (mark.box.top - crop.top >= margin or crop.top == 0)
+      and (crop.right - mark.box.right >= margin or crop.right == width)
+      and (crop.bottom - mark.box.bottom >= margin or crop.bottom == height)
+  })
+}
+
+// Lists the crops that leave the margin around the essential boxes, or else as much of it as any
+// do.
+pub fn roomiest_crops(
+  width: Int,
+  height: Int,
+  shape: Shape,
+  marks: [Mark],
+  margin: Int,
+) -> List<Rect> {
+  all = all_crops(width, height, shape, marks)
+  for less in reverse 0..=margin {
+    roomy = all.filter(crop => is_roomy(crop, width, height, marks, less))
+    if not roomy.is_empty() { return roomy }
+  }
+
+  []
+}
