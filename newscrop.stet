@@ -2,6 +2,7 @@
 
 import ./src/candidates { list_candidates }
 import ./src/interest { InterestMap }
+import ./src/margin { make_room }
 import ./src/photo { Photo, max_side }
 import ./src/ranking { Crop, best_distinct, is_accounted_for, is_ranked }
 import ./src/rect { Rect }
@@ -20,16 +21,22 @@ pub data Selection { crops: List<Crop>, left_out: List<LeftOut> }
 pub type Choice = available(Selection) | unavailable(Reason)
 
 // Why a call was refused. A number is a position in the caller's list, from 0.
-pub type Problem = bad_photo | bad_shape(Size) | bad_mark(Size) | bad_count
+pub type Problem = bad_photo | bad_shape(Size) | bad_mark(Size) | bad_count | bad_margin
 
-// Returns a choice for each shape, in order, with up to `count` crops.
-export fn choose_crops(image: Photo, shapes: [Shape], marks: [Mark], count: Int) -> List<Choice>
-    fails Problem {
+// Returns a choice for each shape, in order, with up to `count` crops. They leave `margin` pixels
+// around the boxes that the shape keeps, or as much of that as any crop could.
+export fn choose_crops(
+  image: Photo,
+  shapes: [Shape],
+  marks: [Mark],
+  count: Int,
+  margin: Int = 0,
+) -> List<Choice> fails Problem {
   spec whole = Rect { left: 0, top: 0, right: image.width, bottom: image.height }
 
   claim terminates
-  claim succeeds == is_well_formed(image, shapes, marks, count)
-  claim if fails problem { is_true_of(problem, image, shapes, marks, count) }
+  claim succeeds == is_well_formed(image, shapes, marks, count, margin)
+  claim if fails problem { is_true_of(problem, image, shapes, marks, count, margin) }
   claim if succeeds {
     result.size == shapes.size
       and every i in 0..shapes.size { is_right(result[i], whole, shapes[i], marks, count) }
@@ -39,7 +46,11 @@ export fn choose_crops(image: Photo, shapes: [Shape], marks: [Mark], count: Int)
     every i in 0..shapes.size {
       is_best_of(
         result[i],
-        list_candidates(whole, shapes[i], settle(marks, left_out_of(result[i]))),
+        list_candidates(
+          whole,
+          shapes[i],
+          make_room(whole, shapes[i], settle(marks, left_out_of(result[i])), margin),
+        ),
         Scorer(Frozen.of(InterestMap(image)), settle(marks, left_out_of(result[i]))),
         whole,
         count,
@@ -47,9 +58,9 @@ export fn choose_crops(image: Photo, shapes: [Shape], marks: [Mark], count: Int)
     }
   }
 
-  check_request(image, shapes, marks, count)
+  check_request(image, shapes, marks, count, margin)
   map = Frozen.of(InterestMap(image))
-  shapes.map(shape => choose_for_shape(map, image.bounds(), shape, marks, count))
+  shapes.map(shape => choose_for_shape(map, image.bounds(), shape, marks, count, margin))
 }
 
 spec fn is_right(choice: Choice, whole: Rect, shape: Shape, marks: [Mark], count: Int) -> Bool {
@@ -116,22 +127,28 @@ fn choose_for_shape(
   shape: Shape,
   marks: [Mark],
   count: Int,
+  margin: Int,
 ) -> Choice {
-  proved require is_frame(whole), is_shape(shape), count > 0
+  proved require is_frame(whole), is_shape(shape), count > 0, margin >= 0
   proved require every mark in marks { is_part_of(mark.box, whole) }
   claim is_right(result, whole, shape, marks, count)
   claim is_best_of(
     result,
-    list_candidates(whole, shape, settle(marks, left_out_of(result))),
+    list_candidates(
+      whole,
+      shape,
+      make_room(whole, shape, settle(marks, left_out_of(result)), margin),
+    ),
     Scorer(map, settle(marks, left_out_of(result))),
     whole,
     count,
   )
 
+  // The margin only narrows the candidates. It has no say in what's kept, or in a crop's score.
   left_out = list_left_out(whole, shape, marks)
   settled = settle(marks, left_out)
   scorer = Scorer(map, settled)
-  candidates = list_candidates(whole, shape, settled)
+  candidates = list_candidates(whole, shape, make_room(whole, shape, settled, margin))
   if candidates.is_empty() { return :unavailable(why_unavailable(whole, shape, marks)) }
 
   scored = candidates.map(area => Crop { area, score: scorer.score(area) })
@@ -145,12 +162,19 @@ spec fn is_photo(image: Photo) -> Bool {
     and image.pixels.size >= (image.height - 1) * image.stride + 4 * image.width
 }
 
-spec fn is_well_formed(image: Photo, shapes: [Shape], marks: [Mark], count: Int) -> Bool {
+spec fn is_well_formed(
+  image: Photo,
+  shapes: [Shape],
+  marks: [Mark],
+  count: Int,
+  margin: Int,
+) -> Bool {
   whole = Rect { left: 0, top: 0, right: image.width, bottom: image.height }
   is_photo(image)
     and (every shape in shapes { is_shape(shape) })
     and (every mark in marks { is_part_of(mark.box, whole) })
     and count > 0
+    and margin >= 0
 }
 
 // A refusal names a part that really is malformed. The Go package indexes its lists by `at`.
@@ -160,6 +184,7 @@ spec fn is_true_of(
   shapes: [Shape],
   marks: [Mark],
   count: Int,
+  margin: Int,
 ) -> Bool {
   whole = Rect { left: 0, top: 0, right: image.width, bottom: image.height }
   match problem {
@@ -167,13 +192,15 @@ spec fn is_true_of(
     :bad_shape(at) => at < shapes.size and not is_shape(shapes[at])
     :bad_mark(at) => at < marks.size and not is_part_of(marks[at].box, whole)
     :bad_count => count < 1
+    :bad_margin => margin < 0
   }
 }
 
-fn check_request(image: Photo, shapes: [Shape], marks: [Mark], count: Int) fails Problem {
+fn check_request(image: Photo, shapes: [Shape], marks: [Mark], count: Int, margin: Int)
+    fails Problem {
   claim never panics
-  claim succeeds == is_well_formed(image, shapes, marks, count)
-  claim if fails problem { is_true_of(problem, image, shapes, marks, count) }
+  claim succeeds == is_well_formed(image, shapes, marks, count, margin)
+  claim if fails problem { is_true_of(problem, image, shapes, marks, count, margin) }
 
   if not image.is_valid() { fail :bad_photo }
   for at, shape in shapes {
@@ -186,4 +213,5 @@ fn check_request(image: Photo, shapes: [Shape], marks: [Mark], count: Int) fails
   }
 
   if count < 1 { fail :bad_count }
+  if margin < 0 { fail :bad_margin }
 }

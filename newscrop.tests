@@ -1,7 +1,8 @@
 import random
 import ./src/canvas { Canvas, red }
 import ./src/samples {
-  Sketches, Small, SmallShape, Term, all_crops, essential, marks_in, uncut, wanted,
+  Sketches, Small, SmallMargin, SmallShape, Term, all_crops, essential, marks_in, roomiest_crops,
+  uncut, wanted,
 }
 
 const banner = Shape { width: 3, height: 1 }
@@ -62,6 +63,7 @@ test "a bad request is refused, and says which part is bad" {
   expect choose_crops(image, [], [], 1) == []
   expect choose_crops(Photo { ..image, height: 5 }, [square], [], 1) fails :bad_photo
   expect choose_crops(image, [square], [], 0) fails :bad_count
+  expect choose_crops(image, [square], [], 1, each(-1, Int.min_value())) fails :bad_margin
 
   shape = each(
     Shape { ..square, width: 0 },
@@ -195,10 +197,10 @@ fn losses(choice: Choice) -> List<(Int, Reason)> {
 }
 
 // The photograph is 300 by 100.
-fn choose_three(shape: Shape, marks: [Mark]) -> Choice {
+fn choose_three(shape: Shape, marks: [Mark], margin: Int = 0) -> Choice {
   var rng = random.new(1), canvas = Canvas(300, 100)
   canvas.scribble(edit rng)
-  choose_crops(canvas.photo(), [shape], marks, 3)[0]
+  choose_crops(canvas.photo(), [shape], marks, 3, margin)[0]
 }
 
 fn wanted_faces(lefts: [Int]) -> List<Mark> { lefts.map(left => wanted(left, 40, 20, 20)) }
@@ -263,5 +265,91 @@ test "each shape gets the crops that it would if the boxes were marked for it by
 
     expect crops_of(choice)
       == crops_of(choose_crops(canvas.photo(), [shapes[i]], by_hand, count)[0])
+  }
+}
+
+const middle_face = essential(100, 40, 20, 20)
+
+fn always_holds(choice: Choice, room: Rect) -> Bool {
+  choice is :available(_) and areas(choice).all(area => area.contains(room))
+}
+
+test "a margin with just enough room leaves one crop, and a larger one doesn't lose it" {
+  margin = each(40, 41, Int.max_value())
+  expect areas(choose_three(square, [middle_face], margin)) == [Rect.at(60, 0, 100, 100)]
+}
+
+test "a crop goes right to the photograph's edge if that's nearer than the margin" {
+  marks = [essential(5, 40, 20, 20)]
+  expect always_holds(choose_three(square, marks, 30), Rect.at(0, 10, 55, 80))
+
+  widest = choose_three(banner, marks, each(2147483647, Int.max_value()))
+  expect areas(widest) == [Rect.at(0, 0, 300, 100)]
+  expect widest == choose_three(Shape { ..banner, min_width: 300 }, marks)
+}
+
+test "a box that's uncut or left out gets no margin" {
+  beside_uncut = choose_three(square, [middle_face, uncut(130, 0, 170, 100)], 10)
+  expect always_holds(beside_uncut, Rect.at(90, 30, 40, 40))
+  expect areas(beside_uncut).all(area => area.right == 130)
+
+  beside_wanted = choose_three(square, [middle_face, wanted(130, 0, 170, 100)], 10)
+  expect crops_of(beside_wanted) == crops_of(beside_uncut)
+  expect losses(beside_wanted) == [(1, :no_room)]
+}
+
+test "a bystander within the margin is taken in whole" {
+  choice = choose_three(square, [middle_face, uncut(125, 40, 40, 20)], 10)
+  expect always_holds(choice, Rect.at(90, 30, 75, 40))
+}
+
+test "a margin does nothing to a shape that has no subjects" {
+  mark = each(uncut(100, 40, 20, 20), wanted(100, 40, 101, 20))
+  expect choose_three(square, [mark], 50) == choose_three(square, [mark])
+}
+
+test "a margin shrinks rather than lose a wanted box" {
+  // Together the faces are 90 wide, which leaves a square 5 on each side.
+  choice = choose_three(square, wanted_faces([100, 170]), 10)
+  expect losses(choice) == [] and areas(choice) == [Rect.at(95, 0, 100, 100)]
+}
+
+test "sizes start from the largest crop that leaves the margin" {
+  // A square of 100 fits between the uncut boxes only by touching the face. One that leaves room
+  // has to stay above the first.
+  marks = [essential(100, 10, 20, 20), uncut(0, 40, 100, 60), uncut(200, 0, 100, 100)]
+  expect areas(choose_three(square, marks)).all(area => area.width() >= 50)
+
+  choice = choose_three(square, marks, 5)
+  expect always_holds(choice, Rect.at(95, 5, 30, 30))
+  expect areas(choice).all(area => area.width() <= 40)
+}
+
+test "a margin only narrows the crops to the roomiest, and changes no score, loss or reason" (
+  width: Small,
+  height: Small,
+  small: SmallShape,
+  sketches: Sketches,
+  margin: SmallMargin,
+  seed: u64,
+) {
+  var rng = random.new(seed), canvas = Canvas(width, height)
+  canvas.scribble(edit rng)
+  marks = marks_in(width, height, sketches) + [wanted(rng.below(width), rng.below(height), 1, 1)]
+  shapes = [small.shape(), square]
+  plain = choose_crops(canvas.photo(), shapes, marks, 99)
+  for i, choice in choose_crops(canvas.photo(), shapes, marks, 99, margin) {
+    :available(without) = plain[i] else {
+      expect choice == plain[i]
+      continue
+    }
+
+    expect losses(choice) == losses(plain[i])
+    settled = settle(marks, without.left_out)
+    roomiest = roomiest_crops(width, height, shapes[i], settled, margin)
+    scorer = Scorer(Frozen.of(InterestMap(canvas.photo())), settled)
+    for crop in crops_of(choice) {
+      expect roomiest.has(crop.area) and crop.score == scorer.score(crop.area)
+    }
   }
 }

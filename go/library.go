@@ -48,7 +48,7 @@ func callLibrary(photo *image.RGBA, request Request) ([]Choice, error) {
 
 	var result C.newscrop_ChoiceListOrProblem
 	status := C.newscrop_try_choose_crops(
-		heap, &cPhoto, toShapes(request.Shapes), toMarks(request, origin), C.int64_t(request.Count), &result)
+		heap, &cPhoto, toShapes(request.Shapes), toMarks(request, origin), C.int64_t(request.Count), 0, &result)
 	if status != C.newscrop_RETURNED {
 		return nil, fmt.Errorf("newscrop: the library stopped: %s", C.GoString(C.newscrop_stopped()))
 	}
