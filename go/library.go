@@ -48,7 +48,8 @@ func callLibrary(photo *image.RGBA, request Request) ([]Choice, error) {
 
 	var result C.newscrop_ChoiceListOrProblem
 	status := C.newscrop_try_choose_crops(
-		heap, &cPhoto, toShapes(request.Shapes), toMarks(request, origin), C.int64_t(request.Count), 0, &result)
+		heap, &cPhoto, toShapes(request.Shapes), toMarks(request, origin),
+		C.int64_t(request.Count), C.int64_t(request.Margin), &result)
 	if status != C.newscrop_RETURNED {
 		return nil, fmt.Errorf("newscrop: the library stopped: %s", C.GoString(C.newscrop_stopped()))
 	}
@@ -154,6 +155,8 @@ func fromProblem(problem *C.newscrop_Problem, request Request) error {
 		return fmt.Errorf("%w: wanted box %v", ErrBox, request.Wanted[index()-firstWanted(request)])
 	case C.newscrop_Problem_bad_count:
 		return ErrCount
+	case C.newscrop_Problem_bad_margin:
+		return ErrMargin
 	}
 	panic("newscrop: the library reported a problem that this package doesn't know")
 }

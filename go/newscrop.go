@@ -34,6 +34,12 @@ type Request struct {
 
 	// Count is the most crops to return for each shape. It must be at least 1.
 	Count int
+
+	// Margin is the room, in pixels, that every crop leaves between its edges and the essential
+	// boxes and kept wanted ones. Where the photograph's edge is nearer, the crop goes right to it.
+	// If no crop of a shape could leave that much, the shape leaves the largest margin that one
+	// could, and loses no box. It must not be negative.
+	Margin int
 }
 
 // A Crop is a part of the photograph, ready to pass to SubImage.
@@ -98,10 +104,11 @@ func (c Choice) Available() bool { return len(c.Crops) > 0 }
 
 // Choose wraps one of these when it refuses a request.
 var (
-	ErrPhoto = errors.New("newscrop: the photograph is empty, or its pixels don't match its size")
-	ErrShape = errors.New("newscrop: a shape needs sides from 1 to 2147483647, and a least width that isn't negative")
-	ErrBox   = errors.New("newscrop: a box is empty, or isn't inside the photograph")
-	ErrCount = errors.New("newscrop: the count of crops must be at least 1")
+	ErrPhoto  = errors.New("newscrop: the photograph is empty, or its pixels don't match its size")
+	ErrShape  = errors.New("newscrop: a shape needs sides from 1 to 2147483647, and a least width that isn't negative")
+	ErrBox    = errors.New("newscrop: a box is empty, or isn't inside the photograph")
+	ErrCount  = errors.New("newscrop: the count of crops must be at least 1")
+	ErrMargin = errors.New("newscrop: the margin must not be negative")
 )
 
 // Choose returns a choice for each of the request's shapes, in order. A shape that's unavailable

@@ -64,6 +64,7 @@ func checkAnswer(t testing.TB, bounds image.Rectangle, request Request, choices 
 			t.Errorf("%v should have the reason %v", choice, reason)
 		}
 		checkLeftOut(t, bounds, request, choice)
+		checkMargin(t, bounds, request, choice)
 		for at, crop := range choice.Crops {
 			area := crop.Area
 			for _, earlier := range choice.Crops[:at] {
@@ -267,6 +268,8 @@ func TestBadRequestsAreRefused(t *testing.T) {
 		{short, Request{Count: 1}, ErrPhoto, ""},
 		{&image.Gray{Pix: make([]byte, 80), Stride: 9, Rect: image.Rect(0, 0, 9, 9)}, Request{Count: 1}, ErrPhoto, ""},
 		{photo, Request{Shapes: deskShapes}, ErrCount, ""},
+		{photo, Request{Shapes: deskShapes, Count: 1, Margin: -1}, ErrMargin, ""},
+		{photo, Request{Count: 1, Margin: math.MinInt}, ErrMargin, ""},
 		{photo, Request{Shapes: []Shape{{1, 1, 0}, {7, 0, 0}}, Count: 1}, ErrShape, "Width:7"},
 		{photo, Request{Essential: outside, Uncut: good, Count: 1}, ErrBox, "essential box (9,10)-(20,20)"},
 		{photo, Request{Essential: good, Uncut: outside, Count: 1}, ErrBox, "uncut box (9,10)-(20,20)"},
@@ -334,6 +337,7 @@ func TestGoroutinesCanShareAPhoto(t *testing.T) {
 	for range 16 {
 		request := Request{Shapes: deskShapes, Uncut: randomBoxes(rng, photo.Rect, 5, 100), Count: 3}
 		request.Wanted = randomBoxes(rng, photo.Rect, rng.Intn(5), 100)
+		request.Margin = 20 * rng.Intn(3)
 		want := mustChoose(t, photo, request)
 		group.Add(1)
 		go func() {

@@ -1,0 +1,129 @@
+package newscrop
+
+import (
+	"image"
+	"math"
+	"math/rand"
+	"reflect"
+	"slices"
+	"testing"
+)
+
+// subjectsOf returns the essential boxes, and the wanted ones that the choice keeps.
+func subjectsOf(request Request, choice Choice) []image.Rectangle {
+	subjects := slices.Clone(request.Essential)
+	for i, box := range request.Wanted {
+		if !slices.ContainsFunc(choice.LeftOut, func(lost LeftOut) bool { return lost.Index == i }) {
+			subjects = append(subjects, box)
+		}
+	}
+	return subjects
+}
+
+// marginLeft returns how much of the margin all of the crops leave. An edge that's on the
+// photograph's own leaves any margin.
+func marginLeft(bounds image.Rectangle, request Request, choice Choice) int {
+	left := request.Margin
+	for _, box := range subjectsOf(request, choice) {
+		for _, crop := range choice.Crops {
+			for _, edge := range []struct{ photo, crop, gap int }{
+				{bounds.Min.X, crop.Area.Min.X, box.Min.X - crop.Area.Min.X},
+				{bounds.Min.Y, crop.Area.Min.Y, box.Min.Y - crop.Area.Min.Y},
+				{bounds.Max.X, crop.Area.Max.X, crop.Area.Max.X - box.Max.X},
+				{bounds.Max.Y, crop.Area.Max.Y, crop.Area.Max.Y - box.Max.Y},
+			} {
+				if edge.crop != edge.photo {
+					left = min(left, edge.gap)
+				}
+			}
+		}
+	}
+	return left
+}
+
+// drawnLarger asks for a margin as editors used to, by drawing the choice's subjects too large.
+func drawnLarger(bounds image.Rectangle, request Request, choice Choice, margin int) Request {
+	drawn := Request{Shapes: []Shape{choice.Shape}, Uncut: slices.Concat(request.Uncut, request.Wanted), Count: 1}
+	for _, box := range subjectsOf(request, choice) {
+		drawn.Essential = append(drawn.Essential, box.Inset(-margin).Intersect(bounds))
+	}
+	return drawn
+}
+
+// checkMargin lets the crops leave less than the margin only if a pixel more makes the shape unavailable.
+func checkMargin(t testing.TB, bounds image.Rectangle, request Request, choice Choice) {
+	t.Helper()
+	left := marginLeft(bounds, request, choice)
+	if left == request.Margin {
+		return
+	}
+	roomier, err := Choose(image.NewRGBA(bounds), drawnLarger(bounds, request, choice, left+1))
+	if err != nil || roomier[0].Available() {
+		t.Errorf("%v leaves %d of a margin of %d, but a pixel more gets %v and error %v", choice, left, request.Margin, roomier, err)
+	}
+}
+
+// Small photographs are also checked by a search of every rectangle.
+func TestAMarginShrinksOnlyIfItMustAndChangesNoLossOrScore(t *testing.T) {
+	for side, times := range map[int]int{16: 2000, 400: 200} {
+		rng := rand.New(rand.NewSource(8))
+		var whole, shrunk, sameCrops int
+		for range times {
+			bounds := boxAt(rng.Intn(99)-50, rng.Intn(99)-50, 1+rng.Intn(side), 1+rng.Intn(side))
+			photo, shape := noisyPhoto(rng, bounds), Shape{1 + rng.Intn(3), 1 + rng.Intn(3), rng.Intn(side / 3)}
+			request := Request{
+				Shapes:    []Shape{shape},
+				Essential: randomBoxes(rng, bounds, rng.Intn(2), side/8),
+				Uncut:     randomBoxes(rng, bounds, rng.Intn(3), side/2),
+				Wanted:    randomBoxes(rng, bounds, rng.Intn(4), side/4),
+				Count:     9,
+			}
+			plain := mustChoose(t, photo, request)[0]
+			request.Margin = 1 + rng.Intn(side/4)
+			got := mustChoose(t, photo, request)[0]
+
+			if got.Reason != plain.Reason || !slices.Equal(got.LeftOut, plain.LeftOut) {
+				t.Errorf("%+v in %v: got %v, but %v with no margin", request, bounds, got, plain)
+			}
+			if !got.Available() || len(subjectsOf(request, got)) == 0 {
+				if !reflect.DeepEqual(got, plain) {
+					t.Errorf("%+v in %v: got %v, want %v", request, bounds, got, plain)
+				}
+				continue
+			}
+
+			if left := marginLeft(bounds, request, got); left == request.Margin {
+				whole++
+			} else {
+				shrunk++
+				if side == 16 && anyCropQualifies(bounds, shape, drawnLarger(bounds, request, got, left+1)) {
+					t.Errorf("%+v in %v: %v could have left more than %d", request, bounds, got, left)
+				}
+			}
+			for _, crop := range got.Crops {
+				if at := slices.IndexFunc(plain.Crops, func(other Crop) bool { return other.Area == crop.Area }); at >= 0 {
+					sameCrops++
+					if crop != plain.Crops[at] {
+						t.Errorf("%+v in %v: got %v, but %v with no margin", request, bounds, crop, plain.Crops[at])
+					}
+				}
+			}
+		}
+		if min(whole, shrunk, sameCrops) < times/20 {
+			t.Errorf("the requests were too one-sided to show much: %d, %d and %d", whole, shrunk, sameCrops)
+		}
+	}
+}
+
+func TestNoMarginIsTooLarge(t *testing.T) {
+	photo := image.NewRGBA(boxAt(-7, 9, 300, 100))
+	for _, margin := range []int{math.MaxInt32, math.MaxInt} {
+		request := Request{Shapes: bannerSquareStrip, Essential: []image.Rectangle{boxAt(-2, 49, 20, 20)}, Count: 3, Margin: margin}
+		choices := mustChoose(t, photo, request)
+		for i, want := range []image.Rectangle{photo.Rect, boxAt(-7, 9, 100, 100)} {
+			if crops := choices[i].Crops; len(crops) != 1 || crops[0].Area != want {
+				t.Errorf("with a margin of %d, got %v, want only %v", margin, crops, want)
+			}
+		}
+	}
+}
