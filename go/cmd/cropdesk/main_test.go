@@ -14,6 +14,7 @@ import (
 	"os/exec"
 	"path/filepath"
 	"regexp"
+	"slices"
 	"strings"
 	"testing"
 )
@@ -96,13 +97,18 @@ func TestTheBuiltCommandSavesEachCropThatItPrints(t *testing.T) {
 	}
 }
 
-// This is the one test on a real photograph, and the one that sees exact scores arrive in Go.
-func TestTheExamplesInTheReadme(t *testing.T) {
+// twoSpeakers returns the path of a real photograph, of 150 by 103 pixels, that comes with Go.
+func twoSpeakers(t *testing.T) string {
 	root, err := exec.Command("go", "env", "GOROOT").Output()
 	if err != nil {
 		t.Fatal(err)
 	}
-	photo := filepath.Join(strings.TrimSpace(string(root)), "src/image/testdata/video-001.png")
+	return filepath.Join(strings.TrimSpace(string(root)), "src/image/testdata/video-001.png")
+}
+
+// This is the one test that sees exact scores arrive in Go.
+func TestTheExamplesInTheReadme(t *testing.T) {
+	photo := twoSpeakers(t)
 	status, stdout, stderr := cropdesk("-count", "1", "-essential", "112,10,24,30", "-uncut", "14,15,26,26", photo)
 	want := "3:1 #1 0,10,150,50 score 112126\n1:1 #1 47,0,103,103 score 424190\n1:3 #1 108,1,34,102 score 218557\n"
 	if status != 0 || stdout != want {
@@ -201,6 +207,64 @@ func TestBoxesLeftOutFollowTheirShapeAndCountOnlyWantedOnes(t *testing.T) {
 	status, stdout, stderr := cropdesk(append(args, writeBlank(t, 300, 100))...)
 	want := regexp.MustCompile(`^1:1 #1 .*\n1:1 leaves out wanted 1: would cut\n1:1 leaves out wanted 2: no room\n3:1 #1 .*\n$`)
 	if status != 0 || !want.MatchString(stdout) {
+		t.Errorf("got status %d, %q and %q", status, stdout, stderr)
+	}
+}
+
+// splitAnswer runs cropdesk, and returns each shape's crops and the lines that aren't crops.
+func splitAnswer(t *testing.T, options, photo string) (crops map[string][]image.Rectangle, others string) {
+	t.Helper()
+	status, stdout, stderr := cropdesk(append(strings.Fields(options), photo)...)
+	if status != 0 {
+		t.Fatalf("got status %d, %q and %q", status, stdout, stderr)
+	}
+	crops = map[string][]image.Rectangle{}
+	for _, line := range strings.SplitAfter(stdout, "\n") {
+		var shape string
+		var rank, x, y, width, height int
+		if _, err := fmt.Sscanf(line, "%s #%d %d,%d,%d,%d", &shape, &rank, &x, &y, &width, &height); err != nil {
+			others += line
+			continue
+		}
+		crops[shape] = append(crops[shape], boxAt(x, y, width, height))
+	}
+	return crops, others
+}
+
+func boxAt(x, y, width, height int) image.Rectangle { return image.Rect(x, y, x+width, y+height) }
+
+func checkAllHold(t *testing.T, crops []image.Rectangle, room image.Rectangle) {
+	t.Helper()
+	if len(crops) == 0 || slices.ContainsFunc(crops, func(crop image.Rectangle) bool { return !room.In(crop) }) {
+		t.Errorf("got %v, want crops that all hold %v", crops, room)
+	}
+}
+
+func TestAMarginAroundTheTwoSpeakers(t *testing.T) {
+	crops, others := splitAnswer(t, "-margin 5 -wanted 112,10,24,30 -wanted 14,15,26,26", twoSpeakers(t))
+	checkAllHold(t, crops["3:1"], boxAt(9, 5, 132, 41))
+	checkAllHold(t, crops["1:1"], boxAt(107, 5, 34, 40))
+	if strips := crops["1:3"]; len(strips) != 1 || strips[0] != boxAt(107, strips[0].Min.Y, 34, 102) {
+		t.Errorf("got strips %v", strips)
+	}
+	if others != "1:1 leaves out wanted 2: no room\n1:3 leaves out wanted 2: no room\n" {
+		t.Errorf("got %q", others)
+	}
+}
+
+func TestAMarginAroundAHandshake(t *testing.T) {
+	crops, others := splitAnswer(t, "-margin 300 -wanted 1440,900,520,676 -wanted 4040,950,520,676", writeBlank(t, 6000, 4000))
+	checkAllHold(t, crops["3:1"], boxAt(1140, 600, 3720, 1326))
+	checkAllHold(t, crops["1:1"], boxAt(1140, 600, 3720, 1326))
+	checkAllHold(t, crops["1:3"], boxAt(1140, 600, 1120, 1276))
+	if others != "1:3 leaves out wanted 2: no room\n" {
+		t.Errorf("got %q", others)
+	}
+}
+
+func TestANegativeMarginIsRefused(t *testing.T) {
+	status, stdout, stderr := cropdesk("-shape", "1:1", "-essential", "100,40,20,20", "-margin", "-1", writeBlank(t, 300, 100))
+	if status != 1 || stdout != "" || !strings.Contains(stderr, "margin must not be negative") {
 		t.Errorf("got status %d, %q and %q", status, stdout, stderr)
 	}
 }

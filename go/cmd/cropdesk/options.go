@@ -37,6 +37,7 @@ func parseOptions(args []string, stderr io.Writer) (options, error) {
 	flags.Func("uncut", "a box, as `X,Y,W,H`, that no crop cuts", addBox(&request.Uncut))
 	flags.Func("wanted", "a box, as `X,Y,W,H`, to keep if it fits and never cut (most important first)", addBox(&request.Wanted))
 	flags.IntVar(&request.Count, "count", 3, "the most crops for each shape")
+	flags.IntVar(&request.Margin, "margin", 0, "the room to leave around the essential and kept wanted boxes, in pixels")
 	minWidth := flags.Int("min-width", 0, "the least width of a crop, in pixels")
 	flags.StringVar(&parsed.outFolder, "out", "", "a `folder` to save the crops in")
 
