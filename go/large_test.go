@@ -1,6 +1,7 @@
 package newscrop
 
 import (
+	"fmt"
 	"image"
 	"image/color"
 	"math"
@@ -140,9 +141,11 @@ func BenchmarkWantedIn24Megapixels(b *testing.B) {
 		{"crowd of 300 under sky", underSky(30, 10)},
 		{"crowd of 500 under sky", underSky(50, 10)},
 	} {
-		b.Run(c.name, func(b *testing.B) {
-			timeRequest(b, photo, Request{Shapes: bannerSquareStrip, Wanted: c.wanted, Count: 3})
-		})
+		for _, margin := range []int{0, 100, math.MaxInt32} {
+			b.Run(fmt.Sprintf("%s, margin %d", c.name, margin), func(b *testing.B) {
+				timeRequest(b, photo, Request{Shapes: bannerSquareStrip, Wanted: c.wanted, Count: 3, Margin: margin})
+			})
+		}
 	}
 }
 

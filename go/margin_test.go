@@ -127,3 +127,17 @@ func TestNoMarginIsTooLarge(t *testing.T) {
 		}
 	}
 }
+
+// The strip is at most 1,333 wide, and the three columns that it keeps take 1,300 of that.
+func TestATeamGetsWhatEachShapeCanLeaveOfAMargin(t *testing.T) {
+	photo := image.NewRGBA(image.Rect(0, 0, 6000, 4000))
+	request := Request{Shapes: bannerSquareStrip, Wanted: team(), Count: 3}
+	plain := mustChoose(t, photo, request)
+	request.Margin = 100
+	for i, choice := range mustChoose(t, photo, request) {
+		want := []int{100, 100, 16}[i]
+		if got := marginLeft(photo.Rect, request, choice); got != want || !slices.Equal(choice.LeftOut, plain[i].LeftOut) {
+			t.Errorf("%v leaves a margin of %d, want %d and the same boxes as %v", choice, got, want, plain[i])
+		}
+	}
+}
