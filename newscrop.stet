@@ -2,7 +2,7 @@
 
 import ./src/candidates { list_candidates }
 import ./src/interest { InterestMap }
-import ./src/margin { make_room }
+import ./src/margin { is_roomiest, make_room }
 import ./src/photo { Photo, max_side }
 import ./src/ranking { Crop, best_distinct, is_accounted_for, is_ranked }
 import ./src/rect { Rect }
@@ -40,6 +40,10 @@ export fn choose_crops(
   claim if succeeds {
     result.size == shapes.size
       and every i in 0..shapes.size { is_right(result[i], whole, shapes[i], marks, count) }
+  }
+
+  claim if succeeds {
+    every i in 0..shapes.size { keeps_margin(result[i], whole, shapes[i], marks, margin) }
   }
 
   claim if succeeds {
@@ -90,6 +94,20 @@ spec fn shows_just_the_kept(area: Rect, marks: [Mark], left_out: [LeftOut]) -> B
   }
 }
 
+// Every crop leaves the margin around the boxes that its shape keeps, or as much as any could.
+spec fn keeps_margin(
+  choice: Choice,
+  whole: Rect,
+  shape: Shape,
+  marks: [Mark],
+  margin: Int,
+) -> Bool {
+  :available(Selection { crops, left_out }) = choice else return true
+  every crop in crops {
+    is_roomiest(crop.area, whole, shape, settle(marks, left_out), margin)
+  }
+}
+
 // The harm: a shape loses no subject if there's a rectangle that could have shown them all.
 pub proof fn nothing_is_lost_needlessly(
   choice: Choice,
@@ -132,6 +150,7 @@ fn choose_for_shape(
   proved require is_frame(whole), is_shape(shape), count > 0, margin >= 0
   proved require every mark in marks { is_part_of(mark.box, whole) }
   claim is_right(result, whole, shape, marks, count)
+  claim keeps_margin(result, whole, shape, marks, margin)
   claim is_best_of(
     result,
     list_candidates(

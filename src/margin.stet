@@ -3,13 +3,59 @@
 
 import ./fit { largest_fit }
 import ./rect { Rect }
-import ./rules { Mark, Shape, is_frame, is_part_of, is_shape, subject_of }
+import ./rules {
+  Mark, Shape, encloses_essentials, is_frame, is_part_of, is_shape, is_subject_of, is_within,
+  qualifies, subject_of,
+}
+
+// Says whether each of a crop's edges is the margin away from the box, or is the photograph's own.
+spec fn clears(crop: Rect, box: Rect, photo: Rect, margin: Int) -> Bool {
+  (box.left - crop.left >= margin or crop.left == photo.left)
+    and (box.top - crop.top >= margin or crop.top == photo.top)
+    and (crop.right - box.right >= margin or crop.right == photo.right)
+    and (crop.bottom - box.bottom >= margin or crop.bottom == photo.bottom)
+}
+
+spec fn leaves_room(crop: Rect, photo: Rect, marks: [Mark], margin: Int) -> Bool {
+  every mark in marks {
+    mark.protection is not :essential or clears(crop, mark.box, photo, margin)
+  }
+}
+
+spec fn can_leave(photo: Rect, shape: Shape, marks: [Mark], margin: Int) -> Bool {
+  any crop: Rect {
+    qualifies(crop, photo, shape, marks) and leaves_room(crop, photo, marks, margin)
+  }
+}
+
+// Says whether a crop leaves the margin, or else as much of it as any that qualifies could.
+pub spec fn is_roomiest(crop: Rect, photo: Rect, shape: Shape, marks: [Mark], margin: Int) -> Bool {
+  every less: Int {
+    if 0 <= less <= margin and can_leave(photo, shape, marks, less) {
+      leaves_room(crop, photo, marks, less)
+    }
+  }
+}
 
 // Returns the marks, with each essential box grown to take in its margin. A margin mustn't cost a
 // shape its crops, so it shrinks if none of them could leave it all.
 pub fn make_room(photo: Rect, shape: Shape, marks: [Mark], margin: Int) -> List<Mark> {
   proved require is_frame(photo), is_shape(shape), margin >= 0
   proved require every mark in marks { is_part_of(mark.box, photo) }
+  claim never panics
+  claim every mark in result { is_part_of(mark.box, photo) }
+  claim every crop: Rect {
+    qualifies(crop, photo, shape, result)
+      == (qualifies(crop, photo, shape, marks) and is_roomiest(crop, photo, shape, marks, margin))
+  }
+
+  claim if (any crop: Rect { qualifies(crop, photo, shape, marks) }) {
+    any crop: Rect { qualifies(crop, photo, shape, result) }
+  }
+
+  claim if margin == 0 or (every mark in marks { mark.protection is not :essential }) {
+    result == marks
+  }
 
   fitting = margin_that_fits(photo, shape, marks, margin)
   marks.map(mark => {
@@ -22,8 +68,22 @@ pub fn make_room(photo: Rect, shape: Shape, marks: [Mark], margin: Int) -> List<
 fn margin_that_fits(photo: Rect, shape: Shape, marks: [Mark], margin: Int) -> Int {
   proved require is_frame(photo), is_shape(shape), margin >= 0
   proved require every mark in marks { is_part_of(mark.box, photo) }
+  claim never panics
+  claim 0 <= result <= margin
+  claim if can_leave(photo, shape, marks, 0) { can_leave(photo, shape, marks, result) }
+  claim result == margin or not can_leave(photo, shape, marks, result + 1)
 
   subject = subject_of(marks) else return margin
+  prove every crop: Rect, less: Int {
+    if qualifies(crop, photo, shape, marks) and less >= 0 {
+      is_within(subject, crop)
+        and leaves_room(crop, photo, marks, less) == clears(crop, subject, photo, less)
+    }
+  } by {
+    if qualifies(crop, photo, shape, marks) and less >= 0 {
+      one_box_stands_for_all(crop, subject, photo, marks, less)
+    }
+  }
 
   // A margin as long as the photograph reaches all of its edges, so a longer one asks no more.
   longest = min(margin, max(photo.width(), photo.height()))
@@ -32,6 +92,13 @@ fn margin_that_fits(photo: Rect, shape: Shape, marks: [Mark], margin: Int) -> In
   // out each width only once, where a binary search would go through them again for each guess.
   var max_width = photo.width()
   for fitting in 0..longest {
+    invariant if can_leave(photo, shape, marks, 0) { can_leave(photo, shape, marks, fitting) }
+    invariant every crop: Rect {
+      if qualifies(crop, photo, shape, marks) and leaves_room(crop, photo, marks, fitting) {
+        crop.right - crop.left <= max_width
+      }
+    }
+
     room = with_margin(subject, fitting + 1, photo)
     largest = largest_fit(photo, shape, marks, room, max_width) else return fitting
     max_width = largest.width()
@@ -42,10 +109,50 @@ fn margin_that_fits(photo: Rect, shape: Shape, marks: [Mark], margin: Int) -> In
 
 // Moves each of the box's edges out by the margin, or to the photograph's edge if that's nearer.
 fn with_margin(box: Rect, margin: Int, photo: Rect) -> Rect {
+  proved require is_frame(photo), is_part_of(box, photo), margin >= 0
+  claim is_part_of(result, photo)
+  claim every crop: Rect {
+    if is_within(crop, photo) {
+      is_within(result, crop) == (is_within(box, crop) and clears(crop, box, photo, margin))
+    }
+  }
+
   Rect {
     left: box.left - min(margin, box.left - photo.left),
     top: box.top - min(margin, box.top - photo.top),
     right: box.right + min(margin, photo.right - box.right),
     bottom: box.bottom + min(margin, photo.bottom - box.bottom),
   }
+}
+
+// A crop leaves room around each essential box just if it does around the one that encloses them.
+proof fn one_box_stands_for_all(
+  crop: Rect,
+  subject: Rect,
+  photo: Rect,
+  marks: [Mark],
+  margin: Int,
+) {
+  require is_frame(photo), is_part_of(crop, photo), is_subject_of(subject, marks), margin >= 0
+  require every mark in marks { is_part_of(mark.box, photo) }
+  claim leaves_room(crop, photo, marks, margin) == clears(crop, subject, photo, margin)
+
+  // The boxes are all in what the margin leaves of the crop, so the smallest box around them is
+  // too.
+  inside = Rect {
+    left: if crop.left == photo.left { photo.left } else { min(crop.left + margin, photo.right) },
+    top: if crop.top == photo.top { photo.top } else { min(crop.top + margin, photo.bottom) },
+    right: if crop.right == photo.right {
+      photo.right
+    } else {
+      max(crop.right - margin, photo.left)
+    },
+    bottom: if crop.bottom == photo.bottom {
+      photo.bottom
+    } else {
+      max(crop.bottom - margin, photo.top)
+    },
+  }
+
+  prove if leaves_room(crop, photo, marks, margin) { encloses_essentials(inside, marks) }
 }
