@@ -48,6 +48,14 @@ export fn choose_crops(
 
   claim if succeeds {
     every i in 0..shapes.size {
+      if result[i] is :available(selection) {
+        selection.left_out == list_left_out(whole, shapes[i], marks)
+      }
+    }
+  }
+
+  claim if succeeds {
+    every i in 0..shapes.size {
       is_best_of(
         result[i],
         list_candidates(
@@ -122,6 +130,36 @@ pub proof fn nothing_is_lost_needlessly(
   claim choice is :available(selection) and selection.left_out.is_empty()
 }
 
+// The harm: asking for a margin loses no shape or subject, and changes no reason or score.
+pub fn a_margin_costs_nothing(
+  image: Photo,
+  shapes: [Shape],
+  marks: [Mark],
+  count: Int,
+  margin: Int,
+) -> ProofOnly<Bool> {
+  claim if succeeds { result }
+
+  plain = choose_crops(image, shapes, marks, count)
+  roomy = choose_crops(image, shapes, marks, count, margin)
+  prove every i in 0..shapes.size { (plain[i] is :available(_)) == (roomy[i] is :available(_)) }
+  prove every i in 0..shapes.size {
+    if plain[i] is :unavailable(_) { plain[i] == roomy[i] }
+  }
+
+  prove every i in 0..shapes.size { left_out_of(plain[i]) == left_out_of(roomy[i]) }
+  prove every i in 0..shapes.size { agree(plain[i], roomy[i]) }
+  proof_only(every i in 0..shapes.size { agree(plain[i], roomy[i]) })
+}
+
+spec fn agree(a: Choice, b: Choice) -> Bool {
+  :available(first) = a else return a == b
+  :available(second) = b else return false
+  first.left_out == second.left_out and every crop in first.crops {
+    every other in second.crops { crop.area != other.area or crop.score == other.score }
+  }
+}
+
 spec fn left_out_of(choice: Choice) -> [LeftOut] {
   :available(selection) = choice else return []
   selection.left_out
@@ -151,6 +189,10 @@ fn choose_for_shape(
   proved require every mark in marks { is_part_of(mark.box, whole) }
   claim is_right(result, whole, shape, marks, count)
   claim keeps_margin(result, whole, shape, marks, margin)
+  claim if result is :available(selection) {
+    selection.left_out == list_left_out(whole, shape, marks)
+  }
+
   claim is_best_of(
     result,
     list_candidates(
