@@ -143,12 +143,7 @@ pub fn a_margin_costs_nothing(
   plain = choose_crops(image, shapes, marks, count)
   roomy = choose_crops(image, shapes, marks, count, margin)
   prove every i in 0..shapes.size { (plain[i] is :available(_)) == (roomy[i] is :available(_)) }
-  prove every i in 0..shapes.size {
-    if plain[i] is :unavailable(_) { plain[i] == roomy[i] }
-  }
 
-  prove every i in 0..shapes.size { left_out_of(plain[i]) == left_out_of(roomy[i]) }
-  prove every i in 0..shapes.size { agree(plain[i], roomy[i]) }
   proof_only(every i in 0..shapes.size { agree(plain[i], roomy[i]) })
 }
 

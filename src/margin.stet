@@ -92,6 +92,7 @@ fn margin_that_fits(photo: Rect, shape: Shape, marks: [Mark], margin: Int) -> In
   // out each width only once, where a binary search would go through them again for each guess.
   var max_width = photo.width()
   for fitting in 0..longest {
+    // Some crop leaves this much, unless the shape is unavailable.
     invariant if can_leave(photo, shape, marks, 0) { can_leave(photo, shape, marks, fitting) }
     invariant every crop: Rect {
       if qualifies(crop, photo, shape, marks) and leaves_room(crop, photo, marks, fitting) {
