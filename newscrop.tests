@@ -346,6 +346,9 @@ test "a margin only narrows the crops to the roomiest, and changes no score, los
 
     expect losses(choice) == losses(plain[i])
     settled = settle(marks, without.left_out)
+    by_hand = choose_crops(canvas.photo(), [shapes[i]], settled, 99, margin)[0]
+    expect crops_of(choice) == crops_of(by_hand)
+
     roomiest = roomiest_crops(width, height, shapes[i], settled, margin)
     scorer = Scorer(Frozen.of(InterestMap(canvas.photo())), settled)
     for crop in crops_of(choice) {
