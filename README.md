@@ -48,6 +48,27 @@ crops of one shape.
 | no room (`NoRoom`) | no crop of that shape and least width holds it with the essential boxes and those kept before it | no such crop holds all the essential boxes |
 | would cut (`WouldCut`) | some do, but each cuts an uncut or wanted box | some do, but each cuts an uncut or wanted box |
 
+## Leave room around the subjects
+The banner above touches the top of the first speaker's box. A margin keeps every crop's edges that
+many pixels from the subjects, which are the essential boxes and the wanted ones that its shape
+keeps. Where the photograph's own edge is nearer, the crop goes right to it. Other boxes get none.
+```sh
+../tmp/cropdesk -count 1 -margin 5 -wanted 112,10,24,30 -wanted 14,15,26,26 \
+  "$(go env GOROOT)/src/image/testdata/video-001.png"
+```
+The banner now starts five pixels above that box, and the strip has five on each side of it:
+```text
+3:1 #1 9,5,141,47 score 141615
+1:1 #1 47,0,103,103 score 424190
+1:1 leaves out wanted 2: no room
+1:3 #1 107,1,34,102 score 215631
+1:3 leaves out wanted 2: no room
+```
+A margin never costs you a shape or a subject. If no crop of a shape could leave all of it, that
+shape leaves the largest margin that one could, which may be 0, and the answer doesn't say so. Here
+the strip can't be any wider, so with `-margin 8` it still leaves 5. A negative margin is refused,
+which Go reports as `ErrMargin`.
+
 ## Call it from Go
 In your go.mod, require `newscrop v0.0.0`, and replace it with the path of the go/ folder.
 ```go
@@ -57,6 +78,7 @@ choices, err := newscrop.Choose(photo, newscrop.Request{
 	Uncut:     []image.Rectangle{image.Rect(4100, 1000, 4600, 1600)},
 	Wanted:    []image.Rectangle{image.Rect(1440, 900, 1960, 1576), image.Rect(300, 950, 820, 1626)},
 	Count:     3,
+	Margin:    100,
 })
 if err != nil {
 	return err
@@ -90,17 +112,20 @@ With wanted boxes, three shapes from 24 megapixels take about this long. A team 
 | 500 | 1 s | 17 s |
 
 The crowd is the slowest kind of list that's known, since every size has to be ruled out for each
-box. `go test -bench .` in go/ times such requests, and checks each answer with the clock stopped.
+box. A margin of any size adds little to these times. `go test -bench .` in go/ times such requests,
+and checks each answer with the clock stopped.
 
 ## How it chooses
 1. It maps interest, from detail and color contrast, into running-sum tables (src/interest.stet).
 2. It settles which wanted boxes the shape keeps (src/subjects.stet). From here on those count as
    essential, and the others as uncut.
-3. It finds the largest size at which a crop qualifies, searching to the pixel (src/fit.stet).
-4. It slides windows of that size, and down to half of it, over the picture (src/candidates.stet).
-5. A window scores for the interest that it keeps and for centering it and the essential boxes. It
+3. It grows the essential boxes by as much of the margin as fits (src/margin.stet). Only the next
+   two steps see them grown.
+4. It finds the largest size at which a crop qualifies, searching to the pixel (src/fit.stet).
+5. It slides windows of that size, and down to half of it, over the picture (src/candidates.stet).
+6. A window scores for the interest that it keeps and for centering it and the essential boxes. It
    loses for dull area, and for edges that slice through detail (src/score.stet).
-6. It takes the best windows, and passes over near copies of better ones (src/ranking.stet).
+7. It takes the best windows, and passes over near copies of better ones (src/ranking.stet).
 
 It doesn't recognize faces, so a bold sign can outscore one that isn't marked. Without its boxes,
 the example's best banner shows the lectern, and neither speaker's head.
@@ -118,28 +143,34 @@ that ends in an answer or a refusal:
 - A wanted box that's listed is wholly out of every crop of that shape, and any other is wholly in
   every one. They're listed once each and in order.
 - Each reason, for a box or for a shape, is the one that the table above gives.
+- Every crop leaves the margin between each subject and each of its edges, or goes right to the
+  photograph's edge. If no rectangle that keeps those rules and holds the subjects could, every crop
+  leaves the largest margin that one could.
+- A margin changes nothing about which shapes are available, which boxes they leave out, or why. A
+  crop that you get both with a margin and without has the same score.
 - A shape's crops are in order of score, with ties going to the one nearest the center. No two share
   more than two thirds of the area that they cover together.
 - They're the best of the windows tried. A window is passed over only for a near copy that ranks as
   high, or because the list is full of crops that do. So a list is short only if every window left
   is a near copy of a crop in it. For the windows and scores, here and below, the wanted boxes that
-  the shape keeps count as essential, and the others as uncut.
+  the shape keeps count as essential, and the others as uncut. A crop only qualifies as a window if
+  it leaves the room described above. With a margin of 0, or no subjects, that rules out none.
 - The sizes tried include the largest that qualifies, and each sixteenth less down to half of it,
   widened as little as the shape needs. One at which no crop qualifies has no windows, and no window
   is under half.
 - At each of those sizes, every crop that qualifies has a window less than a step away, across and
   down. A step is a 32nd of the crop's side, or a 128th of the room that it has to move in, if
   that's more.
-- A crop's score is the one that the scorer gives it, for your photograph and your boxes. The scorer
-  is given the smallest box around all the essential ones to center. How it works out a score from
-  those is only tested.
-- A request is refused exactly when its photograph, a shape, a box or its count is malformed, and
-  the refusal names a part that is.
+- A crop's score is the one that the scorer gives it, for your photograph and your boxes, whatever
+  the margin. The scorer is given the smallest box around all the essential ones to center. How it
+  works out a score from those is only tested.
+- A request is refused exactly when its photograph, a shape, a box, its count or its margin is
+  malformed, and the refusal names a part that is.
 
-Checking the request, settling the wanted boxes, finding the windows and ranking them are also
-proved never to overflow or panic. The proofs stop at `choose_crops`, and don't cover its time or
-running out of memory. They would all still hold if reading the pixels or scoring panicked, so it's
-only tested that a well-formed request gets an answer.
+Checking the request, settling the wanted boxes, fitting the margin, finding the windows and ranking
+them are also proved never to overflow or panic. The proofs stop at `choose_crops`, and don't cover
+its time or running out of memory. They would all still hold if reading the pixels or scoring
+panicked, so it's only tested that a well-formed request gets an answer.
 
 "Best" means the best of the windows tried, and not of all rectangles. A smaller crop, or one
 between two steps, may score higher or be distinct from all that you get.
@@ -151,11 +182,12 @@ between two steps, may score higher or be distinct from all that you get.
   a lone subject in photographs of up to 12:1. The weights were set by eye.
 - That windows start flush with each edge and at the center is tested.
 - That a shape gets the very same crops, in the same order, as with its boxes marked essential and
-  uncut by hand is tested. The proofs leave open the order of crops that tie in both score and
-  distance from the center.
+  uncut by hand is tested. So is that a shape with no subjects gets the very same crops with a
+  margin as without. The proofs leave open the order of crops that tie in both score and distance
+  from the center.
 - The Go package and cropdesk are tested, including coordinates, errors, reasons, the numbering of
-  wanted boxes, availability and what's kept against a search of every rectangle, calls from many
-  goroutines, a photograph of 100 megapixels and the cropdesk examples above. `go test ./...` in go/
-  runs those tests. On Linux, one also checks that a call frees its memory.
+  wanted boxes, availability, what's kept and margins against a search of every rectangle, calls
+  from many goroutines, a photograph of 100 megapixels and the cropdesk examples above.
+  `go test ./...` in go/ runs those tests. On Linux, one also checks that a call frees its memory.
 - In reading the pixels, mapping interest and scoring, indexes and overflow are checked as the
   library runs. If a check failed, `Choose` would return an error.

@@ -122,6 +122,18 @@ func TestTheExamplesInTheReadme(t *testing.T) {
 	if status != 0 || stdout != want {
 		t.Errorf("got status %d, %q and %q", status, stdout, stderr)
 	}
+
+	status, stdout, stderr = cropdesk("-count", "1", "-margin", "5", "-wanted", "112,10,24,30", "-wanted", "14,15,26,26", photo)
+	strip := "1:3 #1 107,1,34,102 score 215631\n1:3 leaves out wanted 2: no room\n"
+	want = "3:1 #1 9,5,141,47 score 141615\n1:1 #1 47,0,103,103 score 424190\n1:1 leaves out wanted 2: no room\n" + strip
+	if status != 0 || stdout != want {
+		t.Errorf("got status %d, %q and %q", status, stdout, stderr)
+	}
+
+	status, stdout, stderr = cropdesk("-count", "1", "-margin", "8", "-wanted", "112,10,24,30", "-wanted", "14,15,26,26", photo)
+	if status != 0 || !strings.HasSuffix(stdout, strip) {
+		t.Errorf("got status %d, %q and %q", status, stdout, stderr)
+	}
 }
 
 func TestOptions(t *testing.T) {
