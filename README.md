@@ -131,49 +131,55 @@ It doesn't recognize faces, so a bold sign can outscore one that isn't marked. W
 the example's best banner shows the lectern, and neither speaker's head.
 
 ## What's proved
-Every call of `choose_crops`, the function behind `Choose`, comes to an end. These hold for each one
-that ends in an answer or a refusal:
-- Every crop lies inside the photograph, has exactly the requested proportions, and is at least as
-  wide as you asked.
-- Every crop contains every essential box, and has each uncut or wanted box wholly in or wholly out.
-- A shape is unavailable exactly when no rectangle at all, of any size or position, keeps those
-  rules. Otherwise it gets at least one crop, and no more than you asked for.
-- A wanted box is left out only if no rectangle at all keeps those rules and holds it with the boxes
-  kept before it. So if one rectangle could show them all, none is left out.
-- A wanted box that's listed is wholly out of every crop of that shape, and any other is wholly in
-  every one. They're listed once each and in order.
-- Each reason, for a box or for a shape, is the one that the table above gives.
-- Every crop leaves the margin between each subject and each of its edges, or goes right to the
-  photograph's edge. If no rectangle that keeps those rules and holds the subjects could, every crop
-  leaves the largest margin that one could.
-- A margin changes nothing about which shapes are available, which boxes they leave out, or why. A
-  crop that you get both with a margin and without has the same score.
-- A shape's crops are in order of score, with ties going to the one nearest the center. No two share
-  more than two thirds of the area that they cover together.
-- They're the best of the windows tried. A window is passed over only for a near copy that ranks as
-  high, or because the list is full of crops that do. So a list is short only if every window left
-  is a near copy of a crop in it. For the windows and scores, here and below, the wanted boxes that
-  the shape keeps count as essential, and the others as uncut. A crop only qualifies as a window if
-  it leaves the room described above. With a margin of 0, or no subjects, that rules out none.
-- The sizes tried include the largest that qualifies, and each sixteenth less down to half of it,
-  widened as little as the shape needs. One at which no crop qualifies has no windows, and no window
-  is under half.
-- At each of those sizes, every crop that qualifies has a window less than a step away, across and
-  down. A step is a 32nd of the crop's side, or a 128th of the room that it has to move in, if
-  that's more.
-- A crop's score is the one that the scorer gives it, for your photograph and your boxes, whatever
-  the margin. The scorer is given the smallest box around all the essential ones to center. How it
-  works out a score from those is only tested.
+The proofs are about `choose_crops`, the function behind `Choose`. Every call of it comes to an end,
+and any answer or refusal that it gives keeps the rules below. They don't cover the Go package,
+cropdesk, how long a call takes or running out of memory. They would also all hold if reading the
+pixels or scoring panicked, so it's only tested that a well-formed request gets an answer.
+
+### Crops and boxes
+A rectangle *qualifies* for a shape if it lies inside the photograph, has exactly those proportions
+and at least the least width, holds every essential box, and cuts no uncut or wanted box.
+- Every crop qualifies.
+- A shape is unavailable exactly when no rectangle of any size or position qualifies. Otherwise it
+  gets at least one crop, and no more than you asked for.
+- A wanted box is left out only if no qualifying rectangle holds it with the boxes kept before it.
+  So if one could hold them all, none is left out.
+- The boxes that a shape leaves out are listed once each, in order, and are wholly out of all its
+  crops. Every other wanted box is wholly in all of them.
+- Each reason, for a box or for a shape, is the one that the table of reasons gives.
 - A request is refused exactly when its photograph, a shape, a box, its count or its margin is
-  malformed, and the refusal names a part that is.
+  malformed, and the refusal names a part that is. NOTES.md lists what's refused.
+
+### Margins
+A shape's *subjects* are the essential boxes and the wanted ones that it keeps.
+- If some qualifying rectangle leaves your margin around the subjects, every crop does. An edge that
+  goes right to the photograph's own counts as leaving it.
+- Otherwise every crop leaves the largest margin that such a rectangle could, which may be 0.
+- A margin changes nothing about which shapes are available, which boxes they leave out, or why.
+- A crop that you get both with a margin and without has the same score.
+
+### Which crops you get
+The library scores a sample of the rectangles that qualify, hold the subjects and leave that room.
+These are its *windows*. With a margin of 0, or no subjects, the room rules out no rectangle.
+- A shape's crops are in order of score, with ties going to the one nearest the center.
+- No crop is a *near copy* of another, which means sharing more than two thirds of the area that the
+  two cover together.
+- The crops are the best of the windows. A window is passed over only for a near copy that ranks as
+  high, or because the list is full of crops that do. So a list is short only if every window left
+  is a near copy of a crop in it.
+- The sizes tried include the largest that a window could have, and each sixteenth less down to half
+  of it, widened as little as the shape needs. No window is under half as wide as the largest.
+- At each of those sizes, every rectangle that could be a window has one less than a step away,
+  across and down. A step is a 32nd of its side, or a 128th of the distance that it can slide in the
+  photograph, if that's more.
+- Each crop has the score that the scorer gives it, from your photograph and the smallest box around
+  the subjects. How the scorer works that out is only tested.
+
+So "best" doesn't mean the best of all rectangles. A smaller crop, or one between two steps, may
+score higher or be distinct from all that you get.
 
 Checking the request, settling the wanted boxes, fitting the margin, finding the windows and ranking
-them are also proved never to overflow or panic. The proofs stop at `choose_crops`, and don't cover
-its time or running out of memory. They would all still hold if reading the pixels or scoring
-panicked, so it's only tested that a well-formed request gets an answer.
-
-"Best" means the best of the windows tried, and not of all rectangles. A smaller crop, or one
-between two steps, may score higher or be distinct from all that you get.
+them are also proved never to overflow or panic.
 
 ## What's only tested, or checked as it runs
 - Reading the pixels, the running sums, the interest map and the score are each tested against a
