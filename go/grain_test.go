@@ -14,10 +14,11 @@ type scene struct {
 	bounds, subject   image.Rectangle
 	background, paint color.RGBA
 
-	// Each pixel is moved by a random whole number of levels, up to this many either way.
+	// Each pixel is moved by a random whole number of levels, up to this many either way. Colored
+	// grain moves its red, green and blue separately.
 	grain int
 
-	isJPEG bool
+	isColored, isJPEG bool
 }
 
 func gray(level int) color.RGBA { return color.RGBA{uint8(level), uint8(level), uint8(level), 255} }
@@ -27,8 +28,11 @@ func (s scene) photo(t *testing.T, rng *rand.Rand) image.Image {
 	paint(photo, s.bounds, s.background)
 	paint(photo, s.subject, s.paint)
 	for at := 0; at < len(photo.Pix); at += 4 {
-		move := rng.Intn(2*s.grain+1) - s.grain
+		var move int
 		for channel := at; channel < at+3; channel++ {
+			if channel == at || s.isColored {
+				move = rng.Intn(2*s.grain+1) - s.grain
+			}
 			photo.Pix[channel] = uint8(min(max(int(photo.Pix[channel])+move, 0), 255))
 		}
 	}
@@ -69,6 +73,49 @@ func TestGrainDoesNotHideABirdInAnOvercastSky(t *testing.T) {
 		for _, grain := range []int{0, 10} {
 			s.background, s.grain = gray(128), grain
 			checkSubjectIsHeld(t, rng, s)
+		}
+	}
+}
+
+func between(rng *rand.Rand, least, most int) int { return least + rng.Intn(most-least+1) }
+
+// randomScene draws one of the scenes that README.md describes, with a shorter side of `short`.
+func randomScene(rng *rand.Rand, short int) scene {
+	width, height := short, between(rng, short, 2*short)
+	if rng.Intn(2) == 0 {
+		width, height = height, width
+	}
+	side := between(rng, (short+19)/20, short/5)
+
+	// Half of the scenes have the heaviest grain, and half have the faintest subject.
+	grain, contrast := min(rng.Intn(20), 10), max(rng.Intn(120), 60)
+	if rng.Intn(2) == 0 {
+		contrast = -contrast
+	}
+	level := func() uint8 { return uint8(between(rng, max(-contrast, 0), min(255-contrast, 255))) }
+	background := gray(int(level()))
+	if rng.Intn(2) == 0 {
+		background.G, background.B = level(), level()
+	}
+	shift := func(level uint8) uint8 { return uint8(int(level) + contrast) }
+
+	return scene{
+		bounds:     image.Rect(0, 0, width, height),
+		subject:    boxAt(rng.Intn(width-side+1), rng.Intn(height-side+1), side, side),
+		background: background,
+		paint:      color.RGBA{shift(background.R), shift(background.G), shift(background.B), 255},
+		grain:      grain,
+		isColored:  rng.Intn(2) == 0,
+		isJPEG:     rng.Intn(3) == 0,
+	}
+}
+
+// Grain is at its strongest in small photographs, where a cell of the map has few pixels to average.
+func TestLightGrainCostsNoPlainSubject(t *testing.T) {
+	rng := rand.New(rand.NewSource(10))
+	for _, c := range []struct{ least, most, times int }{{200, 500, 150}, {500, 1500, 40}, {1500, 4000, 3}} {
+		for range c.times {
+			checkSubjectIsHeld(t, rng, randomScene(rng, between(rng, c.least, c.most)))
 		}
 	}
 }
