@@ -40,6 +40,7 @@
 15. With a margin of 0, or for a shape that has no subjects, I get the answer that I would without
     a margin.
 16. A crop has the same score, whatever margin I ask for.
+17. Grain as light as README.md's limit doesn't cost me a lone subject as plain as it describes.
 
 ## Other rules
 - Each shape goes down the wanted boxes by itself. One earlier box outranks any number of later
@@ -66,6 +67,8 @@
   wanted ones that its shape keeps.
 - An edge slices the detail that's within a 128th of the photograph's longer side from it, or a 32nd
   of the crop's own side if that's less, and always the pixel beside it.
+- Any faint texture that evenly covers seven eighths of a photograph counts as grain, and only the
+  detail that rises above it is scored. A photograph under about 64 by 64 is too small to tell.
 - A crop whose side is under about a 40th of the photograph's longer one is placed coarsely, and may
   miss a subject that isn't marked.
 - An uncut box changes no crop's score. It only rules out those that would cut it.

@@ -117,6 +117,7 @@ and checks each answer with the clock stopped.
 
 ## How it chooses
 1. It maps interest, from detail and color contrast, into running-sum tables (src/interest.stet).
+   Light grain that covers the photograph evenly doesn't count as detail.
 2. It settles which wanted boxes the shape keeps (src/subjects.stet). From here on those count as
    essential, and the others as uncut.
 3. It grows the essential boxes by as much of the margin as fits (src/margin.stet). Only the next
@@ -186,6 +187,12 @@ them are also proved never to overflow or panic.
   plain version. Those versions have their own copies of the weights, so tune both together.
 - That high scores go to good crops is tested on painted scenes, including that the best crop shows
   a lone subject in photographs of up to 12:1. The weights were set by eye.
+- That grain costs no plain subject is tested with even grain of up to 10 levels in 255 either way,
+  gray or colored, with and without saving as a JPEG of quality 90. The best banner, square and strip
+  each hold the whole subject. It's a lone square, anywhere on a background of one color, and at least
+  60 levels darker or lighter in red, green and blue. Its side is from a 20th to a fifth of the
+  photograph's shorter one, which is from 200 to 4,000 pixels and at least half of the longer. A
+  fainter or smaller subject may be missed, and so may one in heavier or uneven grain.
 - That windows start flush with each edge and at the center is tested.
 - That a shape gets the very same crops, in the same order, as with its boxes marked essential and
   uncut by hand is tested. So is that a shape with no subjects gets the very same crops with a

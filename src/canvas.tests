@@ -34,6 +34,17 @@ pub fn Canvas.check(edit self, area: Rect) {
   }
 }
 
+// Moves each pixel by its own random amount, of up to `levels` either way.
+pub fn Canvas.add_grain(edit self, area: Rect, levels: Int, edit rng: random.Rng) {
+  for y in area.top..area.bottom {
+    for x in area.left..area.right {
+      at = 4 * (y * @width + x)
+      amount = rng.below(2 * levels + 1) - levels
+      for edit level in @pixels[at..at + 3] { level = u8((Int(level) + amount).clamp(0, 255)) }
+    }
+  }
+}
+
 // Paints overlapping patches of any color or texture, so that no two parts are alike.
 pub fn Canvas.scribble(edit self, edit rng: random.Rng) {
   for patch in 0..12 {

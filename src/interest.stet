@@ -14,6 +14,16 @@ const surroundings_divisor = 4
 const detail_weight = 2
 const contrast_divisor = 100
 
+// Grain is measured in tiles of at least this many cells each way.
+const tile_side = 16
+
+// With fewer tiles than this, one subject could reach into all of them and pass for grain.
+const min_tiles = 16
+
+// Stronger detail is never taken for grain. Grain of 10 levels either way peaks at about 30 where a
+// cell is one pixel, and lower where it's more.
+const max_grain = 48
+
 // Every pixel is worth a little, so that a blank photograph still has a best crop.
 const base_interest = 1
 
@@ -30,7 +40,7 @@ pub fn InterestMap.new(photo: Photo) -> InterestMap {
 
   grid = photo.to_grid(max_cells)
   colors = grid.cells.map(cell => Color.of_cell(cell))
-  detail = measure_detail(grid, colors)
+  detail = without_grain(grid, measure_detail(grid, colors))
   contrast = measure_contrast(grid, colors)
   interest =
     List.filled_by(colors.size, at => base_interest + detail_weight * detail[at] + contrast[at])
@@ -78,6 +88,35 @@ fn measure_detail(grid: Grid, colors: [Color]) -> List<Int> {
   }
 
   detail
+}
+
+// Grain covers so much more than a subject that it would outweigh it, and every edge of a crop
+// would seem to slice something. So only the detail that rises above it counts.
+fn without_grain(grid: Grid, detail: [Int]) -> List<Int> {
+  grain = measure_grain(grid, detail)
+  detail.map(amount => max(amount - grain, 0))
+}
+
+// Grain peaks at about the same detail in every tile that has nothing else, so this returns the
+// median tile's peak. But if over an eighth of the tiles are much smoother than that, the detail
+// isn't everywhere. Then it belongs to the scene, and the grain is 0.
+fn measure_grain(grid: Grid, detail: [Int]) -> Int {
+  across = max(grid.columns / tile_side, 1)
+  down = max(grid.rows / tile_side, 1)
+  if across * down < min_tiles { return 0 }
+
+  var peaks = List.filled(across * down, 0)
+  for row in 0..grid.rows {
+    for column in 0..grid.columns {
+      tile = row * down / grid.rows * across + column * across / grid.columns
+      peaks[tile] = max(peaks[tile], detail[row * grid.columns + column])
+    }
+  }
+
+  peaks.sort()
+  median = peaks[peaks.size / 2]
+  is_even = peaks[peaks.size / 8] >= median - median / 4 - 1
+  if is_even and median <= max_grain { median } else { 0 }
 }
 
 // Contrast is how far a cell's color is from the mean of its surroundings. So a red coat in a gray

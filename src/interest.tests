@@ -50,6 +50,33 @@ test "a subject doesn't make its blank surroundings interesting" {
   expect map.interest.sum(beside) <= 2 * beside.area()
 }
 
+test "even grain is worth next to nothing, and leaves a patch its outline" {
+  var rng = random.new(1), canvas = Canvas(each(200, 600), 100)
+  canvas.fill(patch, red)
+  clean = InterestMap(canvas.photo())
+  canvas.add_grain(clean.bounds, each(1..=10), edit rng)
+  map = InterestMap(canvas.photo())
+
+  rest = Rect { ..map.bounds, left: 30 }
+  expect 20 * map.detail.sum(rest) < rest.area()
+  expect 10 * map.interest.sum(rest) < 11 * rest.area()
+  expect 2 * map.detail.sum(patch.grown_by(2, 2)) > clean.detail.sum(map.bounds)
+}
+
+test "faint texture isn't grain if part of the photograph is smooth, or there's too little to tell" {
+  (width, height, textured) = each((200, 100, Rect.at(0, 0, 160, 100)), (24, 24, patch))
+  var rng = random.new(1), canvas = Canvas(width, height)
+  canvas.add_grain(textured, 10, edit rng)
+  expect InterestMap(canvas.photo()).interest.sum(textured) > 10 * textured.area()
+}
+
+test "strong texture isn't grain, even if it's everywhere" {
+  whole = Rect.at(0, 0, 200, 100)
+  var canvas = Canvas(200, 100)
+  canvas.check(whole)
+  expect InterestMap(canvas.photo()).interest.sum(whole) > 200 * whole.area()
+}
+
 // A plain version of the map follows, with no running sums. It has its own copy of each weight, so
 // a change to one has to be made in both places.
 
@@ -79,6 +106,30 @@ fn plain_detail(grid: Grid, x: Int, y: Int) -> Int {
   grid.cells[y * grid.columns + x].texture + (across + down) / 2
 }
 
+// Divides a side of the grid as evenly as it can into spans of 16 cells or more.
+fn plain_spans(cells: Int) -> List<(Int, Int)> {
+  count = max(cells / 16, 1)
+  List.filled_by(count, at => ((at * cells).ceil_div(count), ((at + 1) * cells).ceil_div(count)))
+}
+
+fn plain_grain(grid: Grid) -> Int {
+  var peaks = List<Int>()
+  for (top, bottom) in plain_spans(grid.rows) {
+    for (left, right) in plain_spans(grid.columns) {
+      var peak = 0
+      for y in top..bottom {
+        for x in left..right { peak = max(peak, plain_detail(grid, x, y)) }
+      }
+
+      peaks.push(peak)
+    }
+  }
+
+  median = peaks.sorted()[peaks.size / 2]
+  much_smoother = peaks.count(peak => median - peak > median / 4 + 1)
+  if peaks.size < 16 or median > 48 or 8 * much_smoother > peaks.size { 0 } else { median }
+}
+
 fn plain_contrast(grid: Grid, x: Int, y: Int) -> Int {
   reach = max(grid.columns, grid.rows).ceil_div(4)
   var totals = [0; 3], count = 0
@@ -94,16 +145,23 @@ fn plain_contrast(grid: Grid, x: Int, y: Int) -> Int {
   apart(axes_at(grid, x, y), mean).pow(2) / 100
 }
 
-fn expect_plain_map(width: Int, height: Int, seed: u64) {
+fn scribbled(width: Int, height: Int, seed: u64) -> Canvas {
   var rng = random.new(seed), canvas = Canvas(width, height)
   canvas.scribble(edit rng)
+  canvas
+}
+
+fn expect_plain_map(canvas: Canvas) {
   map = InterestMap(canvas.photo())
   grid = canvas.photo().to_grid(512)
-  details =
-    List.filled_by(grid.cells.size, at => plain_detail(grid, at % grid.columns, at / grid.columns))
+  grain = plain_grain(grid)
+  details = List.filled_by(grid.cells.size, at => {
+    max(plain_detail(grid, at % grid.columns, at / grid.columns) - grain, 0)
+  })
+
   average = details.sum() / details.size
 
-  expect map.bounds == Rect.at(0, 0, width, height)
+  expect map.bounds == Rect.at(0, 0, canvas.photo().width, canvas.photo().height)
   for at, detail in details {
     (x, y) = (at % grid.columns, at / grid.columns)
     size = grid.cell_size
@@ -114,10 +172,19 @@ fn expect_plain_map(width: Int, height: Int, seed: u64) {
 }
 
 test "a small photograph's map is the plain version's" (width: Small, height: Small, seed: u64) {
-  expect_plain_map(width, height, seed)
+  expect_plain_map(scribbled(width, height, seed))
 }
 
 test "so is that of a photograph whose cells hold several pixels, and overhang its edges" {
   (width, height) = each((512, 2), (513, 3), (1025, 7), (7, 1025))
-  expect_plain_map(width, height, each(1, 2))
+  expect_plain_map(scribbled(width, height, each(1, 2)))
+}
+
+test "so is that of a grainy one, with more or less of it left smooth" {
+  (width, height) = each((70, 67), (1025, 7))
+  var rng = random.new(1), canvas = Canvas(width, height)
+  canvas.fill(Rect.at(40, 2, 4, 4), red)
+  grainy = Rect { left: width * each(0, 1, 3) / 10, top: 0, right: width, bottom: height }
+  canvas.add_grain(grainy, each(2, 10, 30), edit rng)
+  expect_plain_map(canvas)
 }
