@@ -1,7 +1,11 @@
 package newscrop
 
 import (
+	"fmt"
 	"image"
+	"math"
+	"math/rand"
+	"slices"
 	"testing"
 	"time"
 )
@@ -53,5 +57,52 @@ func TestOnlyTheBannerKeepsAStand(t *testing.T) {
 				}
 			}
 		}
+	}
+}
+
+// staggeredCrowd returns rows or columns of faces that overlap, touch or have gaps, anywhere in a
+// photograph of 6000 by 4000 and in any order.
+func staggeredCrowd(rng *rand.Rand, count int) []image.Rectangle {
+	width, height := between(rng, 25, 50), between(rng, 40, 70)
+	across, down := width+between(rng, 0, width-2), height+[]int{-4, -1, 0, 3}[rng.Intn(4)]
+	offset, jitter := between(rng, across/3, across/2), 3*rng.Intn(2)
+	room, inColumns := image.Pt(6000, 4000), rng.Intn(4) == 0
+	if inColumns {
+		room = image.Pt(4000, 6000)
+	}
+
+	// Rows that are too long for a square to hold leave the most to rule out.
+	most := (room.X-offset-jitter)/across - 1
+	seats := between(rng, most*2/3, most)
+	spare := room.Sub(image.Pt(seats*across+offset+jitter, (count-1)/seats*down+height+jitter))
+	corner := image.Pt(rng.Intn(spare.X+1), rng.Intn(spare.Y+1))
+
+	boxes := make([]image.Rectangle, count)
+	for i := range boxes {
+		row, seat := i/seats, i%seats
+		x, y := corner.X+seat*across+row%2*offset+rng.Intn(jitter+1), corner.Y+row*down+rng.Intn(jitter+1)
+		boxes[i] = boxAt(x, y, width, height)
+		if inColumns {
+			boxes[i] = boxAt(y, x, height, width)
+		}
+	}
+	switch rng.Intn(3) {
+	case 0:
+		slices.Reverse(boxes)
+	case 1:
+		rng.Shuffle(count, func(i, j int) { boxes[i], boxes[j] = boxes[j], boxes[i] })
+	}
+	return boxes
+}
+
+func TestAnyStaggeredCrowdOf300TakesFiveSecondsAtMost(t *testing.T) {
+	for seed := range 20 {
+		t.Run(fmt.Sprint(seed), func(t *testing.T) {
+			rng := rand.New(rand.NewSource(int64(seed)))
+			request := Request{Shapes: slices.Clone(bannerSquareStrip), Wanted: staggeredCrowd(rng, 300), Count: 3}
+			request.Margin = []int{0, 100, math.MaxInt}[rng.Intn(3)]
+			request.Shapes[rng.Intn(3)].MinWidth = rng.Intn(1200)
+			chooseInTime(t, request)
+		})
 	}
 }
