@@ -2,6 +2,7 @@
 
 part proofs/candidates
 
+import ./exact { is_exact, is_first_exact, widen_to_exact }
 import ./fit { corners_within, first_fit, largest_fit }
 import ./rect { Rect }
 import ./rules { Mark, Shape, is_frame, is_part_of, is_shape, is_within, qualifies, respects_all }
@@ -57,17 +58,6 @@ pub fn list_candidates(photo: Rect, shape: Shape, marks: [Mark]) -> List<Rect> {
 }
 
 spec fn width_of(rect: Rect) -> Int { rect.right - rect.left }
-
-// Says whether a whole number of pixels down gives this width exactly the shape's proportions.
-spec fn is_exact(width: Int, shape: Shape) -> Bool {
-  shape.width > 0 and width * shape.height % shape.width == 0
-}
-
-spec fn is_first_exact(width: Int, from: Int, shape: Shape) -> Bool {
-  width >= from
-    and is_exact(width, shape)
-    and every less in from..width { not is_exact(less, shape) }
-}
 
 // The sizes go down by sixteenths of the largest, to half of it. Each is then widened as little as
 // the shape needs.
@@ -166,22 +156,6 @@ fn widths_to_try(shape: Shape, largest: Int) -> List<Int> {
   }
 
   widths
-}
-
-// Only multiples of the shape's width, in lowest terms, have exactly its proportions.
-fn widen_to_exact(width: Int, shape: Shape) -> Int {
-  proved require is_shape(shape), 0 < width < 1 << 31
-  claim never panics
-  claim is_first_exact(result, width, shape)
-
-  common = shape.width.gcd(shape.height)
-  unit = shape.width / common
-  widened = width.round_up(unit)
-  prove every other in width..widened + 1 { is_exact(other, shape) == (other % unit == 0) } by {
-    exact_widths_are_multiples(other, shape.width, shape.height, common)
-  }
-
-  widened
 }
 
 type Span { start: Int, end: Int }
