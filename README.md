@@ -98,28 +98,29 @@ Any number of goroutines may call it at once. On one core, three shapes from a 2
 `*image.RGBA` with ten boxes take about 0.1 s. Other kinds of image are first copied into one.
 
 A call has no time limit, and can't be canceled, so limit what you pass on from outside. Time grows
-faster than the number of boxes, whether they overlap or are scattered: about a second or less for
-250, 4 to 17 s for 1,000, and 30 to 70 s for 2,000. A `Count` in the tens of thousands takes several
+faster than the number of boxes, whether they overlap or are scattered: 2 s or less for 250, up to
+40 s for 1,000, and from 30 s to 3 minutes for 2,000. A `Count` in the tens of thousands takes several
 seconds too, if the boxes leave that many crops.
 
-With wanted boxes, three shapes from 24 megapixels take about this long. A team of 40 takes 0.1 s.
+With wanted boxes, three shapes from 24 megapixels take about this long, with or without a margin. A
+team of 40 takes 0.1 s.
 
-| Wanted boxes | Small faces, scattered | An overlapping crowd under open sky |
-|-:|-:|-:|
-| 40 | 0.1 s | 0.15 s |
-| 100 | 0.1 s | 0.4 s |
-| 300 | 0.2 s | 4 to 7 s |
-| 500 | 1 s | 17 s |
+| Wanted boxes | Small faces, scattered | An overlapping crowd under open sky | Staggered rows | Large boxes, scattered |
+|-:|-:|-:|-:|-:|
+| 40 | 0.1 s | 0.15 s | 0.1 to 0.2 s | 0.1 s |
+| 100 | 0.1 s | 0.2 s | 0.1 to 0.2 s | 0.1 to 0.2 s |
+| 300 | 0.2 s | 0.6 s | 0.1 to 2 s | 0.5 to 2 s |
+| 500 | 0.4 s | 1 s | 0.1 to 3 s | 2 to 8 s |
 
-The crowd is the slowest kind of list that's known, since every size has to be ruled out for each
-box. A margin of any size adds little to these times. `go test -bench .` in go/ times such requests,
-and checks each answer with the clock stopped.
+Large scattered boxes are the slowest kind of list that's known, since they leave only small crops,
+and every larger size has to be ruled out. `go test -bench .` in go/ times such requests, and checks
+each answer with the clock stopped.
 
 ## How it chooses
 1. It maps interest, from detail and color contrast, into running-sum tables (src/interest.stet).
    Light grain that covers the photograph evenly doesn't count as detail.
-2. It settles which wanted boxes the shape keeps (src/subjects.stet). From here on those count as
-   essential, and the others as uncut.
+2. It settles which wanted boxes the shape keeps (src/subjects.stet), by trying to grow each into a
+   crop (src/hold.stet). From here on those count as essential, and the others as uncut.
 3. It grows the essential boxes by as much of the margin as fits (src/margin.stet). Only the next
    two steps see them grown.
 4. It finds the largest size at which a crop qualifies, searching to the pixel (src/fit.stet).
@@ -202,5 +203,6 @@ them are also proved never to overflow or panic.
   wanted boxes, availability, what's kept and margins against a search of every rectangle, calls
   from many goroutines, a photograph of 100 megapixels and the cropdesk examples above.
   `go test ./...` in go/ runs those tests. On Linux, one also checks that a call frees its memory.
+- That staggered crowds of 300 wanted faces take five seconds at most is tested, as is one of 500.
 - In reading the pixels, mapping interest and scoring, indexes and overflow are checked as the
   library runs. If a check failed, `Choose` would return an error.

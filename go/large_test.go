@@ -115,8 +115,8 @@ func BenchmarkChoose24Megapixels(b *testing.B) {
 	}
 }
 
-// With open sky above a crowd, large crops qualify, and every size has to be ruled out for each box.
-// That's the slowest kind of list that's known.
+// Large scattered boxes are the slowest kind of list that's known. They leave only small crops, so
+// nearly every size has to be ruled out in every part of the photograph.
 func BenchmarkWantedIn24Megapixels(b *testing.B) {
 	rng := rand.New(rand.NewSource(5))
 	photo := noisyPhoto(rng, image.Rect(0, 0, 6000, 4000))
@@ -124,6 +124,13 @@ func BenchmarkWantedIn24Megapixels(b *testing.B) {
 		boxes := crowd(image.Rect(0, 0, 6000, 2500), columns, rows)
 		for i := range boxes {
 			boxes[i] = boxes[i].Add(image.Pt(0, 1500))
+		}
+		return boxes
+	}
+	large := func(count int) []image.Rectangle {
+		boxes := make([]image.Rectangle, count)
+		for i := range boxes {
+			boxes[i] = boxAt(rng.Intn(6000-200), rng.Intn(4000-260), 200, 260)
 		}
 		return boxes
 	}
@@ -140,6 +147,14 @@ func BenchmarkWantedIn24Megapixels(b *testing.B) {
 		{"crowd of 100 under sky", underSky(20, 5)},
 		{"crowd of 300 under sky", underSky(30, 10)},
 		{"crowd of 500 under sky", underSky(50, 10)},
+		{"stand of 300", stand(3)},
+		{"stand of 500", stand(5)},
+		{"staggered crowd of 300", staggeredCrowd(rng, 300)},
+		{"staggered crowd of 500", staggeredCrowd(rng, 500)},
+		{"40 large boxes", large(40)},
+		{"100 large boxes", large(100)},
+		{"300 large boxes", large(300)},
+		{"500 large boxes", large(500)},
 	} {
 		for _, margin := range []int{0, 100, math.MaxInt32} {
 			b.Run(fmt.Sprintf("%s, margin %d", c.name, margin), func(b *testing.B) {

@@ -2,6 +2,7 @@
 // looks at the picture.
 
 import ./fit { largest_fit }
+import ./hold { can_hold }
 import ./rect { Rect }
 import ./rules {
   Mark, Shape, encloses_essentials, has_shape, holds, is_frame, is_part_of, is_shape, is_within,
@@ -114,11 +115,13 @@ pub fn list_left_out(photo: Rect, shape: Shape, marks: [Mark]) -> List<LeftOut> 
     }
   }
 
-  if not marks.any(mark => mark.protection is :wanted) { return [] }
+  // Holding the first box is the quicker way to show that the shape is available.
+  first = marks.first_where(mark => mark.protection is :wanted) else return []
+  if not can_hold(photo, shape, marks, first.box) and largest_fit(photo, shape, marks) is none {
+    return []
+  }
 
-  // The subject is the box around all that's kept so far, and `largest` is the largest crop that
-  // holds it. Keeping more never allows a larger one, so each search starts at that width.
-  var largest = largest_fit(photo, shape, marks) else return []
+  // The subject is the box around all that's kept so far.
   var subject = subject_of(marks), left_out = List<LeftOut>()
   for at, mark in marks {
     invariant if subject is some(box) { is_part_of(box, photo) }
@@ -128,11 +131,8 @@ pub fn list_left_out(photo: Rect, shape: Shape, marks: [Mark]) -> List<LeftOut> 
         == (encloses_essentials(crop, marks) and holds_kept(crop, marks, left_out, at))
     }
 
-    invariant qualifies(largest, photo, shape, marks) and holds(largest, subject)
-    invariant every crop: Rect {
-      if qualifies(crop, photo, shape, marks) and holds(crop, subject) {
-        crop.right - crop.left <= largest.right - largest.left
-      }
+    invariant any crop: Rect {
+      qualifies(crop, photo, shape, marks) and holds(crop, subject)
     }
 
     // A box that had to go stays that way, since only the boxes before it decided that.
@@ -141,8 +141,7 @@ pub fn list_left_out(photo: Rect, shape: Shape, marks: [Mark]) -> List<LeftOut> 
     if mark.protection is not :wanted { continue }
 
     grown = mark.box.union(subject else mark.box)
-    if largest_fit(photo, shape, marks, grown, largest.width()) is some(crop) {
-      largest = crop
+    if can_hold(photo, shape, marks, grown) {
       subject = grown
     } else {
       lost = LeftOut { at, reason: why_not_held(photo, shape, grown) }
