@@ -3,7 +3,9 @@ package newscrop
 import (
 	"fmt"
 	"image"
+	"math/rand"
 	"reflect"
+	"runtime"
 	"testing"
 )
 
@@ -45,5 +47,59 @@ func TestAFrameBufferWithAName(t *testing.T) {
 	for _, frame := range []*namedFrame{new(namedFrame), &globalFrame} {
 		*frame = namedFrame{name: nameAtRunTime()}
 		checkSameAnswer(t, frameOf(frame.pix[:]), request, want)
+	}
+}
+
+// pixelsInARecord returns a frame's bytes in a new record, among up to four other fields of any kind.
+func pixelsInARecord(rng *rand.Rand) []byte {
+	others := []any{byte(1), 2.5, nameAtRunTime(), new(int), make([]int, 9), map[int]int{}, make(chan int), rng.Int, image.NewGray(frameBounds)}
+	values := []any{[frameBytes]byte{}}
+	for range rng.Intn(5) {
+		values = append(values, others[rng.Intn(len(others))])
+	}
+	at := rng.Intn(len(values))
+	values[0], values[at] = values[at], values[0]
+
+	fields := make([]reflect.StructField, len(values))
+	for i, value := range values {
+		fields[i] = reflect.StructField{Name: fmt.Sprint("Field", i), Type: reflect.TypeOf(value)}
+	}
+	record := reflect.New(reflect.StructOf(fields)).Elem()
+	for i, value := range values {
+		record.Field(i).Set(reflect.ValueOf(value))
+	}
+	return record.Field(at).Bytes()
+}
+
+var globalPixels [frameBytes]byte
+
+func TestTheAnswerDoesNotDependOnWhereThePixelsAreKept(t *testing.T) {
+	rng := rand.New(rand.NewSource(11))
+	globalFrame.name = nameAtRunTime()
+	ring := []namedFrame{{name: nameAtRunTime()}, {}, {}}
+	places := [][]byte{globalPixels[:], globalFrame.pix[:], ring[1].pix[:], make([]byte, 2*frameBytes)[3:]}
+	for range 40 {
+		places = append(places, pixelsInARecord(rng))
+	}
+
+	for i, pix := range places {
+		t.Run(fmt.Sprint(i), func(t *testing.T) {
+			original, part := noisyPhoto(rng, frameBounds), randomBoxes(rng, frameBounds, 1, 300)[0]
+			copy(pix, original.Pix)
+			request := Request{Shapes: deskShapes, Count: 3}
+			checkSameAnswer(t, frameOf(pix), request, mustChoose(t, original, request))
+			checkSameAnswer(t, frameOf(pix).SubImage(part), request, mustChoose(t, original.SubImage(part), request))
+		})
+	}
+}
+
+func TestAnRGBAPhotoIsNotCopied(t *testing.T) {
+	photo := image.NewRGBA(image.Rect(0, 0, 3000, 2000))
+	var before, after runtime.MemStats
+	runtime.ReadMemStats(&before)
+	mustChoose(t, photo, Request{Shapes: deskShapes, Count: 3})
+	runtime.ReadMemStats(&after)
+	if allocated := after.TotalAlloc - before.TotalAlloc; allocated > uint64(len(photo.Pix)/100) {
+		t.Errorf("a call allocated %d bytes", allocated)
 	}
 }
