@@ -41,6 +41,7 @@
     a margin.
 16. A crop has the same score, whatever margin I ask for.
 17. Grain as light as README.md's limit doesn't cost me a lone subject as plain as it describes.
+18. The answer depends on the pixels and the request, and not on where my program keeps them.
 
 ## Other rules
 - Each shape goes down the wanted boxes by itself. One earlier box outranks any number of later

@@ -201,7 +201,8 @@ them are also proved never to overflow or panic.
   from the center.
 - The Go package and cropdesk are tested, including coordinates, errors, reasons, the numbering of
   wanted boxes, availability, what's kept and margins against a search of every rectangle, calls
-  from many goroutines, a photograph of 100 megapixels and the cropdesk examples above.
+  from many goroutines, a photograph of 100 megapixels and the cropdesk examples above. So is that an
+  `*image.RGBA` isn't copied, and gets the same answer wherever its pixels are kept.
   `go test ./...` in go/ runs those tests. On Linux, one also checks that a call frees its memory.
 - That staggered crowds of 300 wanted faces take five seconds at most is tested, as is one of 500.
 - In reading the pixels, mapping interest and scoring, indexes and overflow are checked as the

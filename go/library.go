@@ -3,6 +3,17 @@ package newscrop
 // #cgo LDFLAGS: ${SRCDIR}/lib/libnewscrop.a
 // #include <stdlib.h>
 // #include "lib/newscrop.h"
+//
+// // The photograph is put together here, so that Go passes its pixels as plain bytes. If they're
+// // reached through a Go struct, cgo checks the whole allocation that they're in, and panics if the
+// // caller keeps a pointer there too.
+// static newscrop_TryStatus choose_crops(
+//     newscrop_Heap *heap, const uint8_t *pixels, size_t size, int64_t width, int64_t height, int64_t stride,
+//     newscrop_ShapeSlice shapes, newscrop_MarkSlice marks, int64_t count, int64_t margin,
+//     newscrop_ChoiceListOrProblem *result) {
+//   newscrop_Photo photo = {.pixels = {pixels, size}, .width = width, .height = height, .stride = stride};
+//   return newscrop_try_choose_crops(heap, &photo, shapes, marks, count, margin, result);
+// }
 import "C"
 
 import (
@@ -32,23 +43,12 @@ func callLibrary(photo *image.RGBA, request Request) ([]Choice, error) {
 	defer C.free(unsafe.Pointer(heap))
 	defer C.newscrop_free_heap(heap)
 
-	// The pixels are reached through a pointer in a Go struct, which cgo only allows if it's pinned.
-	var pinner runtime.Pinner
-	defer pinner.Unpin()
-	pixels := unsafe.SliceData(photo.Pix)
-	pinner.Pin(pixels)
-
 	origin := photo.Rect.Min
-	cPhoto := C.newscrop_Photo{
-		pixels: C.newscrop_Bytes{data: (*C.uint8_t)(pixels), size: C.size_t(len(photo.Pix))},
-		width:  C.int64_t(photo.Rect.Dx()),
-		height: C.int64_t(photo.Rect.Dy()),
-		stride: C.int64_t(photo.Stride),
-	}
-
 	var result C.newscrop_ChoiceListOrProblem
-	status := C.newscrop_try_choose_crops(
-		heap, &cPhoto, toShapes(request.Shapes), toMarks(request, origin),
+	status := C.choose_crops(
+		heap, (*C.uint8_t)(unsafe.SliceData(photo.Pix)), C.size_t(len(photo.Pix)),
+		C.int64_t(photo.Rect.Dx()), C.int64_t(photo.Rect.Dy()), C.int64_t(photo.Stride),
+		toShapes(request.Shapes), toMarks(request, origin),
 		C.int64_t(request.Count), C.int64_t(request.Margin), &result)
 	if status != C.newscrop_RETURNED {
 		return nil, fmt.Errorf("newscrop: the library stopped: %s", C.GoString(C.newscrop_stopped()))
