@@ -1,7 +1,12 @@
 package newscrop
 
 import (
+	"bytes"
 	"errors"
+	"fmt"
+	"image"
+	"image/png"
+	"math/rand"
 	"os"
 	"os/exec"
 	"path/filepath"
@@ -57,5 +62,36 @@ func main() {
 `)
 	if got := runIn(t, service, "go", "run", "-mod=vendor", "."); got != "(100,0)-(200,100) <nil>" {
 		t.Errorf("got %q", got)
+	}
+}
+
+// The service here is cropdesk. Which files Stet writes to lib/, and which of them a build reads,
+// may change with its version, so all of them have to come along.
+func TestAVendoredCopyIsWholeAndGivesTheSameAnswers(t *testing.T) {
+	service := vendoredService(t, "package main\n\nimport _ \"newscrop/cmd/cropdesk\"\n")
+	runIn(t, ".", "diff", "-r", "lib", filepath.Join(service, "vendor/newscrop/lib"))
+
+	vendored, plain := filepath.Join(service, "vendored"), filepath.Join(service, "plain")
+	runIn(t, service, "go", "build", "-mod=vendor", "-o", vendored, "newscrop/cmd/cropdesk")
+	runIn(t, ".", "go", "build", "-o", plain, "./cmd/cropdesk")
+
+	rng := rand.New(rand.NewSource(12))
+	for range 10 {
+		bounds := image.Rect(0, 0, 1+rng.Intn(200), 1+rng.Intn(200))
+		var photo bytes.Buffer
+		if err := errors.Join(
+			png.Encode(&photo, noisyPhoto(rng, bounds)),
+			os.WriteFile(filepath.Join(service, "photo.png"), photo.Bytes(), 0o666),
+		); err != nil {
+			t.Fatal(err)
+		}
+		args := []string{"-margin", fmt.Sprint(rng.Intn(20))}
+		for _, box := range randomBoxes(rng, bounds, 5, 50) {
+			args = append(args, "-wanted", fmt.Sprintf("%d,%d,%d,%d", box.Min.X, box.Min.Y, box.Dx(), box.Dy()))
+		}
+		args = append(args, "photo.png")
+		if got, want := runIn(t, service, vendored, args...), runIn(t, service, plain, args...); got != want {
+			t.Errorf("%v: got %q, want %q", args, got, want)
+		}
 	}
 }
