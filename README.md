@@ -70,7 +70,8 @@ the strip can't be any wider, so with `-margin 8` it still leaves 5. A negative 
 which Go reports as `ErrMargin`.
 
 ## Call it from Go
-In your go.mod, require `newscrop v0.0.0`, and replace it with the path of the go/ folder.
+In your go.mod, require `newscrop v0.0.0`, and replace it with the path of the go/ folder. If you
+vendor your dependencies, run `go mod vendor` after each build of the library, so that it copies go/lib.
 ```go
 choices, err := newscrop.Choose(photo, newscrop.Request{
 	Shapes:    []newscrop.Shape{{Width: 16, Height: 9, MinWidth: 1200}, {Width: 1, Height: 1}},
@@ -202,7 +203,8 @@ them are also proved never to overflow or panic.
 - The Go package and cropdesk are tested, including coordinates, errors, reasons, the numbering of
   wanted boxes, availability, what's kept and margins against a search of every rectangle, calls
   from many goroutines, a photograph of 100 megapixels and the cropdesk examples above. So is that an
-  `*image.RGBA` isn't copied, and gets the same answer wherever its pixels are kept.
+  `*image.RGBA` isn't copied, and gets the same answer wherever its pixels are kept, and that a
+  vendored copy builds and gives the same answers.
   `go test ./...` in go/ runs those tests. On Linux, one also checks that a call frees its memory.
 - That staggered crowds of 300 wanted faces take five seconds at most is tested, as is one of 500.
 - In reading the pixels, mapping interest and scoring, indexes and overflow are checked as the

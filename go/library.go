@@ -17,18 +17,19 @@ package newscrop
 import "C"
 
 import (
-	_ "embed"
+	"embed"
 	"fmt"
 	"image"
 	"runtime"
 	"unsafe"
 )
 
-// Go's build cache ignores an archive in LDFLAGS, so it's embedded to make a new one count as a
-// change. The linker drops this copy.
+// Go doesn't count the files in lib/ as this package's unless they're embedded. Without this,
+// `go mod vendor` would leave them behind, and the build cache wouldn't notice a new library. The
+// linker drops this copy.
 //
-//go:embed lib/libnewscrop.a
-var _ string
+//go:embed lib
+var _ embed.FS
 
 func callLibrary(photo *image.RGBA, request Request) ([]Choice, error) {
 	// The reason that a call stopped is kept by its thread.
