@@ -281,6 +281,29 @@ func TestANegativeMarginIsRefused(t *testing.T) {
 	}
 }
 
+func TestLeadingZeros(t *testing.T) {
+	photo := writeBlank(t, 300, 100)
+	_, tenCrops, _ := cropdesk("-shape", "1:1", "-count", "10", photo)
+	for options, want := range map[string]string{
+		"-min-width 0120": "1:1 unavailable: too small\n",
+		"-min-width 0900": "1:1 unavailable: too small\n",
+		"-count 010":      tenCrops,
+	} {
+		if status, stdout, stderr := cropdesk(append(strings.Fields("-shape 1:1 "+options), photo)...); status != 0 || stdout != want {
+			t.Errorf("%s: got status %d, %q and %q", options, status, stdout, stderr)
+		}
+	}
+
+	crops, _ := splitAnswer(t, "-shape 1:1 -essential 100,40,20,20 -margin 040", photo)
+	if !slices.Equal(crops["1:1"], []image.Rectangle{boxAt(60, 0, 100, 100)}) {
+		t.Errorf("with a margin of 040, got %v", crops)
+	}
+
+	if status, stdout, stderr := cropdesk("-shape", "1:1", "-count", "0x2", photo); status != 2 || stdout != "" || !strings.Contains(stderr, "0x2") {
+		t.Errorf("with a count of 0x2, got status %d, %q and %q", status, stdout, stderr)
+	}
+}
+
 func TestAFileThatIsNotAPhoto(t *testing.T) {
 	for _, path := range []string{"main.go", "missing.jpg"} {
 		if status, _, stderr := cropdesk(path); status != 1 || !strings.Contains(stderr, path) {
