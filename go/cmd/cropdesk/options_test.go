@@ -1,0 +1,74 @@
+package main
+
+import (
+	"fmt"
+	"image"
+	"io"
+	"math"
+	"math/rand"
+	"reflect"
+	"strings"
+	"testing"
+
+	"newscrop"
+)
+
+// Each # stands for a number. These are all of the options that take one.
+const numericOptions = "-shape #:# -min-width # -essential #,#,#,# -uncut #,#,#,# -wanted #,#,#,# -count # -margin #"
+
+var numberCount = strings.Count(numericOptions, "#")
+
+func argsWith(numbers []string) []string {
+	options := numericOptions
+	for _, number := range numbers {
+		options = strings.Replace(options, "#", number, 1)
+	}
+	return append(strings.Split(options, " "), "photo.png")
+}
+
+func TestEveryNumberIsDecimalWithAnyLeadingZeros(t *testing.T) {
+	rng := rand.New(rand.NewSource(1))
+	for range 200 {
+		n, written := make([]int, numberCount), make([]string, numberCount)
+		for i := range n {
+			n[i] = rng.Intn(1 << rng.Intn(31))
+			written[i] = strings.Repeat("0", rng.Intn(3)) + fmt.Sprint(n[i])
+		}
+		box := func(at int) []image.Rectangle { return []image.Rectangle{boxAt(n[at], n[at+1], n[at+2], n[at+3])} }
+		want := newscrop.Request{
+			Shapes:    []newscrop.Shape{{Width: n[0], Height: n[1], MinWidth: n[2]}},
+			Essential: box(3),
+			Uncut:     box(7),
+			Wanted:    box(11),
+			Count:     n[15],
+			Margin:    n[16],
+		}
+		if got, err := parseOptions(argsWith(written), io.Discard); err != nil || !reflect.DeepEqual(got.request, want) {
+			t.Errorf("%v: got %+v and error %v", argsWith(written), got.request, err)
+		}
+	}
+}
+
+func TestAnyOtherFormOfNumberIsAMistake(t *testing.T) {
+	for _, form := range []string{"0x2", "0X2", "-0x2", "0b10", "0o2", "1_0", "0_2", "2.0", "2e1", "2px", "\t2", "-", "", "٢", "9223372036854775808"} {
+		for at := range numberCount {
+			written := strings.Fields(strings.Repeat("1 ", numberCount))
+			written[at] = form
+			status, stdout, stderr := cropdesk(argsWith(written)...)
+			if status != 2 || stdout != "" || !strings.Contains(stderr, "invalid value") {
+				t.Errorf("%v: got status %d, %q and %q", argsWith(written), status, stdout, stderr)
+			}
+		}
+	}
+}
+
+func TestTheLibraryJudgesTheLeastWidthCountAndMargin(t *testing.T) {
+	photo := writeBlank(t, 300, 100)
+	for _, option := range []string{"-min-width", "-count", "-margin"} {
+		for number, want := range map[string]int{"-1": 1, "-010": 1, "+2": 0, fmt.Sprint(math.MaxInt): 0} {
+			if status, _, stderr := cropdesk(option, number, photo); status != want {
+				t.Errorf("%s %s: got status %d and %q", option, number, status, stderr)
+			}
+		}
+	}
+}
