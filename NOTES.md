@@ -86,6 +86,9 @@
   distance across plus the distance down.
 - Alpha is ignored, so what's transparent in a Go image counts as black. EXIF rotation is the
   caller's job, and cropdesk doesn't do it: its boxes and crops are of the pixels as they're stored.
+- cropdesk's numbers are decimal, with any leading zeros. Another form, such as 0x2, is a mistake in
+  the options, and exits with 2. Only the least width, margin and count may have a sign, and a
+  negative one is a refused request, which exits with 1.
 - cropdesk exits with 1 if it can't print its answer or save a crop. A saved crop is always whole,
   though a kill can leave a .part file beside it. It won't save a crop over the photograph.
 - cropdesk leaves the other files in its -out folder alone. So a folder that's used again can hold

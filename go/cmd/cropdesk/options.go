@@ -24,7 +24,9 @@ type options struct {
 // parseOptions reports any mistake on stderr, with the usage.
 func parseOptions(args []string, stderr io.Writer) (options, error) {
 	var parsed options
+	var minWidth int
 	request := &parsed.request
+	request.Count = 3
 
 	flags := flag.NewFlagSet("cropdesk", flag.ContinueOnError)
 	flags.SetOutput(stderr)
@@ -36,9 +38,9 @@ func parseOptions(args []string, stderr io.Writer) (options, error) {
 	flags.Func("essential", "a box, as `X,Y,W,H`, that every crop contains", addBox(&request.Essential))
 	flags.Func("uncut", "a box, as `X,Y,W,H`, that no crop cuts", addBox(&request.Uncut))
 	flags.Func("wanted", "a box, as `X,Y,W,H`, to keep if it fits and never cut (most important first)", addBox(&request.Wanted))
-	flags.IntVar(&request.Count, "count", 3, "the most crops for each shape")
-	flags.IntVar(&request.Margin, "margin", 0, "the room to leave around the essential and kept wanted boxes, in pixels")
-	minWidth := flags.Int("min-width", 0, "the least width of a crop, in pixels")
+	flags.Func("count", "the most `crops` for each shape (default 3)", setDecimal(&request.Count))
+	flags.Func("margin", "the room to leave around the essential and kept wanted boxes, in `pixels`", setDecimal(&request.Margin))
+	flags.Func("min-width", "the least width of a crop, in `pixels`", setDecimal(&minWidth))
 	flags.StringVar(&parsed.outFolder, "out", "", "a `folder` to save the crops in")
 
 	if err := flags.Parse(args); err != nil {
@@ -54,9 +56,22 @@ func parseOptions(args []string, stderr io.Writer) (options, error) {
 		request.Shapes = slices.Clone(defaultShapes)
 	}
 	for i := range request.Shapes {
-		request.Shapes[i].MinWidth = *minWidth
+		request.Shapes[i].MinWidth = minWidth
 	}
 	return parsed, nil
+}
+
+// setDecimal stands in for flag.IntVar, which reads 010 as octal. It leaves a negative number for
+// the library to refuse.
+func setDecimal(number *int) func(string) error {
+	return func(text string) error {
+		n, err := strconv.Atoi(text)
+		if err != nil {
+			return fmt.Errorf("expected a whole decimal number: %w", errors.Unwrap(err))
+		}
+		*number = n
+		return nil
+	}
 }
 
 func addShape(shapes *[]newscrop.Shape) func(string) error {
