@@ -1,13 +1,7 @@
 # Notes
 
 ## Open questions
-- **What should a shape do if none of its crops can leave the whole margin?** The ticket on margins
-  has every crop leave it, but rules 5 and 10 don't let that cost a shape or a wanted subject. So
-  the margin gives way (rules 13 and 14). With the essential box 100,40,20,20 in a photograph of 300
-  by 100, a square that's asked for 41 pixels leaves 40. To refuse the shape or drop a subject
-  instead, the owner would have to change rules 5 and 10.
-- **Should the answer say when a shape leaves less than the margin?** It doesn't, since the ticket
-  has cropdesk print the same kinds of line as before. A caller has to compare crops with boxes.
+None.
 
 ## Rules that must always hold
 1. Every crop lies inside the photograph.
