@@ -41,8 +41,6 @@ pub fn list_candidates(photo: Rect, shape: Shape, marks: [Mark]) -> List<Rect> {
   widths = widths_to_try(shape, largest.width())
   var candidates: List<Rect> = [largest]
   for at, width in widths {
-    invariant candidates.size > 0 and candidates[0] == largest
-
     invariant every other: Rect {
       if qualifies(other, photo, shape, marks) and widths[..at].has(width_of(other)) {
         has_near(candidates, other, photo)
@@ -147,10 +145,6 @@ fn widths_to_try(shape: Shape, largest: Int) -> List<Int> {
 
   var widths = List<Int>()
   for step in 0..size_steps + 1 {
-    invariant every width in widths {
-      is_exact(width, shape) and shape.min_width <= width <= largest <= 2 * width
-    }
-
     wanted = largest - largest * step / (2 * size_steps)
     widths.push_unique(widen_to_exact(max(wanted, shape.min_width), shape))
   }

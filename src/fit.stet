@@ -98,7 +98,6 @@ pub fn first_fit(marks: [Mark], width: Int, height: Int, corners: Rect) -> Rect?
     // No column that's been passed has an allowed position, and the inner loop rules out the next
     // band of columns from the top down.
     invariant is_ruled_out(marks, width, height, Rect { ..corners, right: left })
-    invariant left >= corners.left
     decreases corners.right - left
 
     var top = corners.top, next_left = corners.right

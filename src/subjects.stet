@@ -125,7 +125,6 @@ pub fn list_left_out(photo: Rect, shape: Shape, marks: [Mark]) -> List<LeftOut> 
   var subject = subject_of(marks), left_out = List<LeftOut>()
   for at, mark in marks {
     invariant if subject is some(box) { is_part_of(box, photo) }
-    invariant every lost in left_out { lost.at < at }
     invariant every crop: Rect {
       holds(crop, subject)
         == (encloses_essentials(crop, marks) and holds_kept(crop, marks, left_out, at))

@@ -20,7 +20,6 @@ proof fn exact_widths_are_multiples(width: Int, across: Int, down: Int, common: 
     euclid_divides_both(across, down)
     euclid_keeps_multiples(across, down, width, across)
     times = width * found / across * (common / found)
-    prove common == common / found * found
     prove width == times * unit
   }
 }

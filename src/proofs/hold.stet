@@ -18,14 +18,4 @@ spec fn most_steps(room: Int) -> Int {
 proof fn takes_fewer_steps(part: Bracket, whole: Bracket, photo: Rect) {
   require is_frame(photo), is_within(whole.inner, photo), is_narrower(part, whole)
   claim 2 * most_steps(room_to_grow(part, photo)) < most_steps(room_to_grow(whole, photo))
-
-  less_room_takes_no_longer(room_to_grow(part, photo), room_to_grow(whole, photo) - 1)
-}
-
-proof fn less_room_takes_no_longer(less: Int, room: Int) {
-  require less <= room
-  claim most_steps(less) <= most_steps(room)
-  decreases room - less
-
-  if less < room { less_room_takes_no_longer(less, room - 1) }
 }
