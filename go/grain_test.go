@@ -88,7 +88,7 @@ func randomScene(rng *rand.Rand, short int) scene {
 	side := between(rng, (short+19)/20, short/5)
 
 	// Half of the scenes have the heaviest grain, and half have the faintest subject.
-	grain, contrast := min(rng.Intn(20), 10), max(rng.Intn(120), 60)
+	grain, contrast := min(rng.Intn(20), 10), max(between(rng, -135, 255), 60)
 	if rng.Intn(2) == 0 {
 		contrast = -contrast
 	}
