@@ -54,10 +54,7 @@ func TestAnyOtherFormOfNumberIsAMistake(t *testing.T) {
 		for at := range numberCount {
 			written := strings.Fields(strings.Repeat("1 ", numberCount))
 			written[at] = form
-			status, stdout, stderr := cropdesk(argsWith(written)...)
-			if status != 2 || stdout != "" || !strings.Contains(stderr, "invalid value") {
-				t.Errorf("%v: got status %d, %q and %q", argsWith(written), status, stdout, stderr)
-			}
+			cropdesk("", argsWith(written)...).checkNoAnswer(t, 2, "invalid value")
 		}
 	}
 }
@@ -66,8 +63,8 @@ func TestTheLibraryJudgesTheLeastWidthCountAndMargin(t *testing.T) {
 	photo := writeBlank(t, 300, 100)
 	for _, option := range []string{"-min-width", "-count", "-margin"} {
 		for number, want := range map[string]int{"-1": 1, "-010": 1, "+2": 0, fmt.Sprint(math.MaxInt): 0} {
-			if status, _, stderr := cropdesk(option, number, photo); status != want {
-				t.Errorf("%s %s: got status %d and %q", option, number, status, stderr)
+			if got := cropdesk(option, number, photo); got.status != want {
+				t.Error(got)
 			}
 		}
 	}
