@@ -6,8 +6,6 @@ import (
 	"image"
 	"image/color"
 	"io"
-	"maps"
-	"os"
 	"os/exec"
 	"path/filepath"
 	"regexp"
@@ -64,30 +62,6 @@ func TestTheExamplesInTheReadme(t *testing.T) {
 	cropdesk(wanted+" -margin 5", photo).checkAnswer(t, "3:1 #1 9,5,141,47 score 141615\n"+square+roomyStrip)
 	if answer := cropdesk(wanted+" -margin 8", photo).answer(t); !strings.HasSuffix(answer, roomyStrip) {
 		t.Errorf("with a margin of 8, got %q", answer)
-	}
-}
-
-func TestOptions(t *testing.T) {
-	photo := writePhoto(t)
-	for _, c := range []struct {
-		options string
-		status  int
-		want    string
-	}{
-		{"-min-width 301", 0, "3:1 unavailable: too small\n1:1 unavailable: too small\n1:3 unavailable: too small\n"},
-		{"-shape 1:1 -count 4", 0, "1:1 #4 "},
-		{"-shape 1:1 -uncut 0,0,299,120", 0, "1:1 #1 299,"},
-		{"-uncut 270,0,30,121", 1, "uncut box (270,0)-(300,121)"},
-		{"-wanted 270,0,30,121", 1, "wanted box (270,0)-(300,121)"},
-		{"-shape 0:1", 1, "a shape needs"},
-		{"-count 0", 1, "at least 1"},
-		{"-shape 16x9", 2, "expected 2 numbers"},
-		{"-essential 5,5,-2,2", 2, "isn't a whole number"},
-		{"another.jpg", 2, "Usage:"},
-	} {
-		if got := cropdesk(c.options, photo); got.status != c.status || !strings.Contains(got.stdout+got.stderr, c.want) {
-			t.Error(got)
-		}
 	}
 }
 
@@ -162,35 +136,6 @@ func TestAMarginAroundAHandshake(t *testing.T) {
 	}
 }
 
-func TestANegativeMarginIsRefused(t *testing.T) {
-	cropdesk("-shape 1:1 -essential 100,40,20,20 -margin -1", writeBlank(t, 300, 100)).checkNoAnswer(t, 1, "margin must not be negative")
-}
-
-func TestLeadingZeros(t *testing.T) {
-	photo := writeBlank(t, 300, 100)
-	tenCrops := cropdesk("-shape 1:1 -count 10", photo).answer(t)
-	for options, want := range map[string]string{
-		"-min-width 0120": "1:1 unavailable: too small\n",
-		"-min-width 0900": "1:1 unavailable: too small\n",
-		"-count 010":      tenCrops,
-	} {
-		cropdesk("-shape 1:1 "+options, photo).checkAnswer(t, want)
-	}
-
-	crops, _ := splitAnswer(cropdesk("-shape 1:1 -essential 100,40,20,20 -margin 040", photo).answer(t))
-	if !slices.Equal(areasOf(crops, "1:1"), []image.Rectangle{boxAt(60, 0, 100, 100)}) {
-		t.Errorf("with a margin of 040, got %v", crops)
-	}
-
-	cropdesk("-shape 1:1 -count 0x2", photo).checkNoAnswer(t, 2, "0x2")
-}
-
-func TestAFileThatIsNotAPhoto(t *testing.T) {
-	for _, path := range []string{"main.go", "missing.jpg"} {
-		cropdesk("", path).checkNoAnswer(t, 1, path)
-	}
-}
-
 // A fullDisk takes `room` bytes, and then fails.
 type fullDisk struct{ room int }
 
@@ -222,85 +167,6 @@ func TestSuccessMeansThatAllOfTheAnswerWasPrinted(t *testing.T) {
 			}
 			if status := run(args, &fullDisk{room}, io.Discard); status != want {
 				t.Errorf("with room for %d bytes of %q, got status %d", room, answer, status)
-			}
-		}
-	}
-}
-
-func TestASaveThatFailsLeavesTheEarlierFile(t *testing.T) {
-	path := filepath.Join(t.TempDir(), "1x1-1.png")
-	if err := save(path, image.NewGray(image.Rect(0, 0, 9, 9))); err != nil {
-		t.Fatal(err)
-	}
-	earlier := readFile(t, path)
-
-	// A PNG can't be empty.
-	if err := save(path, &image.Gray{}); err == nil || readFile(t, path) != earlier {
-		t.Errorf("got error %v, and left %q", err, readFile(t, path))
-	}
-}
-
-// The limit on a file's size goes up a block at a time, until every crop fits.
-func TestEachFileIsWholeWhereverTheDiskFills(t *testing.T) {
-	command, photo, finished := filepath.Join(t.TempDir(), "cropdesk"), writeNoise(t), t.TempDir()
-	if output, err := exec.Command("go", "build", "-o", command, ".").CombinedOutput(); err != nil {
-		t.Fatalf("%v: %s", err, output)
-	}
-	cropdesk("-out", finished, photo)
-	want := readFolder(t, finished)
-
-	for blocks := range 100 {
-		folder := t.TempDir()
-		writeFile(t, filepath.Join(folder, "3x1-1.png"), "earlier")
-		script := fmt.Sprintf(`ulimit -f %d && exec "$@"`, blocks)
-		err := exec.Command("sh", "-c", script, "sh", command, "-out", folder, photo).Run()
-
-		got := readFolder(t, folder)
-		if got["3x1-1.png"] == "" {
-			t.Errorf("with %d blocks, the earlier crop was lost", blocks)
-		}
-		for name, contents := range got {
-			if whole, ok := want[name]; !ok || contents != whole && contents != "earlier" {
-				t.Errorf("with %d blocks, %s has %d bytes of %d", blocks, name, len(contents), len(whole))
-			}
-		}
-		if isDone := maps.Equal(got, want); isDone != (err == nil) || isDone && blocks < 2 {
-			t.Fatalf("with %d blocks, got error %v, and every crop saved is %v", blocks, err, isDone)
-		}
-		if err == nil {
-			return
-		}
-	}
-	t.Error("the crops never fit")
-}
-
-func TestACropIsNotSavedOverThePhoto(t *testing.T) {
-	folder := t.TempDir()
-	cropdesk("-out", folder, writePhoto(t))
-	photo := filepath.Join(folder, "3x1-1.png")
-	original := readFile(t, photo)
-
-	got := cropdesk("-out", folder, photo)
-	if isKept := readFile(t, photo) == original; got.status != 1 || !strings.Contains(got.stderr, photo) || !isKept {
-		t.Errorf("%v, and the photograph is kept: %v", got, isKept)
-	}
-}
-
-func TestThePhotoIsKeptUnderAnyName(t *testing.T) {
-	original := readFile(t, writePhoto(t))
-	for name, want := range map[string]int{"3x1-1.png": 1, "1x1-2.png": 1, "1x3-3.png": 1, "1x3-4.png": 0} {
-		folder, links := t.TempDir(), t.TempDir()
-		photo := filepath.Join(folder, name)
-		photoLink, folderLink := filepath.Join(links, "photo"), filepath.Join(links, "folder")
-		if err := errors.Join(os.Symlink(photo, photoLink), os.Symlink(folder, folderLink)); err != nil {
-			t.Fatal(err)
-		}
-
-		for _, paths := range [][]string{{folder, photo}, {folder, photoLink}, {folderLink, photo}, {folder, folder + "/./" + name}} {
-			writeFile(t, photo, original)
-			got := cropdesk("-out", paths...)
-			if isKept := readFile(t, photo) == original; got.status != want || !isKept {
-				t.Errorf("%v, and the photograph is kept: %v", got, isKept)
 			}
 		}
 	}

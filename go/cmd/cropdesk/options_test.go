@@ -7,11 +7,36 @@ import (
 	"math"
 	"math/rand"
 	"reflect"
+	"slices"
 	"strings"
 	"testing"
 
 	"newscrop"
 )
+
+func TestOptions(t *testing.T) {
+	photo := writePhoto(t)
+	for _, c := range []struct {
+		options string
+		status  int
+		want    string
+	}{
+		{"-min-width 301", 0, "3:1 unavailable: too small\n1:1 unavailable: too small\n1:3 unavailable: too small\n"},
+		{"-shape 1:1 -count 4", 0, "1:1 #4 "},
+		{"-shape 1:1 -uncut 0,0,299,120", 0, "1:1 #1 299,"},
+		{"-uncut 270,0,30,121", 1, "uncut box (270,0)-(300,121)"},
+		{"-wanted 270,0,30,121", 1, "wanted box (270,0)-(300,121)"},
+		{"-shape 0:1", 1, "a shape needs"},
+		{"-count 0", 1, "at least 1"},
+		{"-shape 16x9", 2, "expected 2 numbers"},
+		{"-essential 5,5,-2,2", 2, "isn't a whole number"},
+		{"another.jpg", 2, "Usage:"},
+	} {
+		if got := cropdesk(c.options, photo); got.status != c.status || !strings.Contains(got.stdout+got.stderr, c.want) {
+			t.Error(got)
+		}
+	}
+}
 
 // Each # stands for a number. These are all of the options that take one.
 const numericOptions = "-shape #:# -min-width # -essential #,#,#,# -uncut #,#,#,# -wanted #,#,#,# -count # -margin #"
@@ -68,4 +93,27 @@ func TestTheLibraryJudgesTheLeastWidthCountAndMargin(t *testing.T) {
 			}
 		}
 	}
+}
+
+func TestLeadingZeros(t *testing.T) {
+	photo := writeBlank(t, 300, 100)
+	tenCrops := cropdesk("-shape 1:1 -count 10", photo).answer(t)
+	for options, want := range map[string]string{
+		"-min-width 0120": "1:1 unavailable: too small\n",
+		"-min-width 0900": "1:1 unavailable: too small\n",
+		"-count 010":      tenCrops,
+	} {
+		cropdesk("-shape 1:1 "+options, photo).checkAnswer(t, want)
+	}
+
+	crops, _ := splitAnswer(cropdesk("-shape 1:1 -essential 100,40,20,20 -margin 040", photo).answer(t))
+	if !slices.Equal(areasOf(crops, "1:1"), []image.Rectangle{boxAt(60, 0, 100, 100)}) {
+		t.Errorf("with a margin of 040, got %v", crops)
+	}
+
+	cropdesk("-shape 1:1 -count 0x2", photo).checkNoAnswer(t, 2, "0x2")
+}
+
+func TestANegativeMarginIsRefused(t *testing.T) {
+	cropdesk("-shape 1:1 -essential 100,40,20,20 -margin -1", writeBlank(t, 300, 100)).checkNoAnswer(t, 1, "margin must not be negative")
 }
