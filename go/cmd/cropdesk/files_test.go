@@ -18,6 +18,50 @@ func TestAFileThatIsNotAPhoto(t *testing.T) {
 	}
 }
 
+func TestExifRotationIsIgnored(t *testing.T) {
+	// This APP1 segment has one tag, which gives an orientation of 6. It goes after a JPEG's first two bytes.
+	const exif = "\xff\xe1\x00\x22Exif\x00\x00" + "MM\x00\x2a\x00\x00\x00\x08" +
+		"\x00\x01" + "\x01\x12\x00\x03\x00\x00\x00\x01\x00\x06\x00\x00" + "\x00\x00\x00\x00"
+	plain, rotated := writePhoto(t), filepath.Join(t.TempDir(), "rotated.jpg")
+	contents := readFile(t, plain)
+	writeFile(t, rotated, contents[:2]+exif+contents[2:])
+	cropdesk("", rotated).checkAnswer(t, cropdesk("", plain).answer(t))
+}
+
+func TestAFolderThatIsUsedAgainKeepsItsOtherFiles(t *testing.T) {
+	folder := t.TempDir()
+	cropdesk("-count 1 -out", folder, twoSpeakers(t)).answer(t)
+	writeFile(t, filepath.Join(folder, "notes.txt"), "For the front page.")
+	before := readFolder(t, folder)
+
+	cropdesk("-count 1 -min-width 34 -out", folder, writeGray(t)).answer(t)
+	for name, want := range map[string]image.Point{"3x1-1.png": {300, 100}, "1x1-1.png": {100, 100}} {
+		if got := mustLoad(t, filepath.Join(folder, name)).Bounds().Size(); got != want {
+			t.Errorf("%s is %v, want %v", name, got, want)
+		}
+	}
+	after := readFolder(t, folder)
+	for _, name := range []string{"1x3-1.png", "notes.txt"} {
+		if before[name] == "" || after[name] != before[name] {
+			t.Errorf("%s had %d bytes, and now has %d that differ", name, len(before[name]), len(after[name]))
+		}
+	}
+	if len(after) != 4 {
+		t.Errorf("the folder has %d files, want 4", len(after))
+	}
+}
+
+func TestTheAnswerStopsAtTheCropThatCannotBeSaved(t *testing.T) {
+	folder, photo := t.TempDir(), writePhoto(t)
+	if err := os.Mkdir(filepath.Join(folder, "3x1-2.png"), 0o777); err != nil {
+		t.Fatal(err)
+	}
+	lines := strings.SplitAfter(cropdesk("", photo).answer(t), "\n")
+	if got := cropdesk("-out", folder, photo); got.status != 1 || got.stdout != lines[0]+lines[1] {
+		t.Errorf("%v, want status 1 and the first two of %q", got, lines)
+	}
+}
+
 func TestASaveThatFailsLeavesTheEarlierFile(t *testing.T) {
 	path := filepath.Join(t.TempDir(), "1x1-1.png")
 	if err := save(path, image.NewGray(image.Rect(0, 0, 9, 9))); err != nil {

@@ -5,6 +5,7 @@ package main
 import (
 	"fmt"
 	"image"
+	"image/color"
 	"image/draw"
 	"image/jpeg"
 	"math/rand"
@@ -49,6 +50,13 @@ func writeNoise(t *testing.T) string {
 
 func writeBlank(t *testing.T, width, height int) string {
 	return writePNG(t, image.NewGray(image.Rect(0, 0, width, height)))
+}
+
+// writeGray saves a plain gray PNG of 300 by 100 pixels.
+func writeGray(t *testing.T) string {
+	photo := image.NewGray(image.Rect(0, 0, 300, 100))
+	draw.Draw(photo, photo.Rect, image.NewUniform(color.Gray{Y: 128}), image.Point{}, draw.Src)
+	return writePNG(t, photo)
 }
 
 // twoSpeakers returns the path of a real photograph, of 150 by 103 pixels, that comes with Go.

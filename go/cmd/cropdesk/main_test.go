@@ -107,6 +107,40 @@ func TestBoxesLeftOutFollowTheirShapeAndCountOnlyWantedOnes(t *testing.T) {
 	}
 }
 
+func TestEachShapeIsPrintedAsItWasWritten(t *testing.T) {
+	const crop = " #1 62,0,176,99 score 318364\n"
+	cropdesk("-count 1 -shape 16:9 -shape 1920:1080 -shape 16:9", writeGray(t)).checkAnswer(t, "16:9"+crop+"1920:1080"+crop+"16:9"+crop)
+}
+
+func TestABoxInAllThreeListsIsEssential(t *testing.T) {
+	photo := twoSpeakers(t)
+	want := cropdesk("-essential 112,10,24,30", photo).answer(t)
+	cropdesk("-essential 112,10,24,30 -uncut 112,10,24,30 -wanted 112,10,24,30", photo).checkAnswer(t, want)
+	if _, others := splitAnswer(want); others != "" {
+		t.Errorf("got %q, want only crops", want)
+	}
+}
+
+func TestAWantedBoxListedTwiceIsKeptOrLeftOutTwice(t *testing.T) {
+	const options = "-shape 1:1 -count 1 -wanted 10,40,20,20 -wanted 200,40,20,20 -wanted 200,40,20,20 -wanted 10,40,20,20"
+	crops, others := splitAnswer(cropdesk(options, writeGray(t)).answer(t))
+	if !slices.Equal(crops, []printedCrop{{"1:1", 1, boxAt(0, 0, 100, 100)}}) ||
+		others != "1:1 leaves out wanted 2: no room\n1:1 leaves out wanted 3: no room\n" {
+		t.Errorf("got %v and %q", crops, others)
+	}
+}
+
+func TestAskingForMoreOnlyAddsCrops(t *testing.T) {
+	photo := twoSpeakers(t)
+	const firstTwo = "1:1 #1 53,6,97,97 score 346082\n1:1 #2 72,8,78,78 score 223446\n"
+	cropdesk("-shape 1:1 -count 2", photo).checkAnswer(t, firstTwo)
+
+	answer := cropdesk("-shape 1:1 -count 5", photo).answer(t)
+	if crops, _ := splitAnswer(answer); len(crops) != 5 || !strings.HasPrefix(answer, firstTwo) {
+		t.Errorf("with a count of 5, got %q", answer)
+	}
+}
+
 func checkAllHold(t *testing.T, crops []image.Rectangle, room image.Rectangle) {
 	t.Helper()
 	if len(crops) == 0 || slices.ContainsFunc(crops, func(crop image.Rectangle) bool { return !room.In(crop) }) {

@@ -117,3 +117,29 @@ func TestLeadingZeros(t *testing.T) {
 func TestANegativeMarginIsRefused(t *testing.T) {
 	cropdesk("-shape 1:1 -essential 100,40,20,20 -margin -1", writeBlank(t, 300, 100)).checkNoAnswer(t, 1, "margin must not be negative")
 }
+
+func TestTheLastLeastWidthReachesEveryShape(t *testing.T) {
+	const options = "-min-width 34 -shape 1:3 -shape 1:1 -count 1"
+	photo := writeGray(t)
+	square, strip := printedCrop{"1:1", 1, boxAt(100, 0, 100, 100)}, printedCrop{"1:3", 1, boxAt(133, 0, 33, 99)}
+
+	answer := cropdesk(options, photo).answer(t)
+	crops, others := splitAnswer(answer)
+	if others != "1:3 unavailable: too small\n" || !strings.HasPrefix(answer, others) || !slices.Equal(crops, []printedCrop{square}) {
+		t.Errorf("got %q", answer)
+	}
+
+	answer = cropdesk(options+" -min-width 33", photo).answer(t)
+	if crops, others := splitAnswer(answer); others != "" || !slices.Equal(crops, []printedCrop{strip, square}) {
+		t.Errorf("with a last least width of 33, got %q", answer)
+	}
+}
+
+func TestHelpAndNoArgumentsPrintTheSameUsage(t *testing.T) {
+	help, bare := cropdesk("-h"), cropdesk("")
+	help.checkNoAnswer(t, 0, "Usage: cropdesk [options] PHOTO\n")
+	bare.checkNoAnswer(t, 2, "Usage: cropdesk [options] PHOTO\n")
+	if help.stderr != bare.stderr {
+		t.Errorf("%v, but %v", help, bare)
+	}
+}
