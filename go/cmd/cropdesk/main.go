@@ -7,12 +7,8 @@ import (
 	"errors"
 	"flag"
 	"fmt"
-	"image"
-	_ "image/jpeg"
-	"image/png"
 	"io"
 	"os"
-	"path/filepath"
 
 	"newscrop"
 )
@@ -48,73 +44,44 @@ func cropPhoto(options options, stdout io.Writer) error {
 		return err
 	}
 
+	folder := cropFolder{path: options.outFolder, photoPath: options.photoPath, photo: photo}
 	for _, choice := range choices {
-		width, height := choice.Shape.Width, choice.Shape.Height
-		if !choice.Available() {
-			fmt.Fprintf(stdout, "%d:%d unavailable: %v\n", width, height, choice.Reason)
-		}
-		for i, crop := range choice.Crops {
-			area := crop.Area
-			fmt.Fprintf(stdout, "%d:%d #%d %d,%d,%d,%d score %d\n",
-				width, height, i+1, area.Min.X, area.Min.Y, area.Dx(), area.Dy(), crop.Score)
-			if options.outFolder == "" {
-				continue
-			}
-			path := filepath.Join(options.outFolder, fmt.Sprintf("%dx%d-%d.png", width, height, i+1))
-			if isSameFile(path, options.photoPath) {
-				return fmt.Errorf("%s is the photograph, so save the crops in another folder", path)
-			}
-			if err := save(path, photo.SubImage(area)); err != nil {
-				return err
-			}
-		}
-		for _, lost := range choice.LeftOut {
-			fmt.Fprintf(stdout, "%d:%d leaves out wanted %d: %v\n", width, height, lost.Index+1, lost.Reason)
+		if err := deliver(choice, stdout, folder); err != nil {
+			return err
 		}
 	}
 	return nil
 }
 
-// Every image that the JPEG and PNG decoders return is one of these.
-type croppable interface {
-	image.Image
-	SubImage(image.Rectangle) image.Image
-}
-
-func load(path string) (croppable, error) {
-	file, err := os.Open(path)
-	if err != nil {
-		return nil, err
+// deliver prints one shape's lines. It saves each crop as it goes, so if one can't be saved, that's
+// the answer's last line.
+func deliver(choice newscrop.Choice, stdout io.Writer, folder cropFolder) error {
+	shape := choice.Shape
+	if !choice.Available() {
+		printLine(stdout, shape, "unavailable: "+choice.Reason.String())
 	}
-	defer file.Close()
-
-	photo, _, err := image.Decode(file)
-	if err != nil {
-		return nil, fmt.Errorf("%s: %w", path, err)
+	for i, crop := range choice.Crops {
+		rank := i + 1
+		printLine(stdout, shape, describeCrop(rank, crop))
+		if err := folder.saveCrop(shape, rank, crop.Area); err != nil {
+			return err
+		}
 	}
-	return photo.(croppable), nil
-}
-
-func isSameFile(a, b string) bool {
-	infoA, errA := os.Stat(a)
-	infoB, errB := os.Stat(b)
-	return errA == nil && errB == nil && os.SameFile(infoA, infoB)
-}
-
-// save only gives a file its name once it's whole, so a failure leaves any earlier one as it was.
-func save(path string, crop image.Image) error {
-	if err := os.MkdirAll(filepath.Dir(path), 0o777); err != nil {
-		return err
-	}
-	file, err := os.Create(fmt.Sprintf("%s.%d.part", path, os.Getpid()))
-	if err != nil {
-		return err
-	}
-	if err = errors.Join(png.Encode(file, crop), file.Close()); err == nil {
-		err = os.Rename(file.Name(), path)
-	}
-	if err != nil {
-		return errors.Join(err, os.Remove(file.Name()))
+	for _, lost := range choice.LeftOut {
+		printLine(stdout, shape, describeLeftOut(lost))
 	}
 	return nil
+}
+
+func printLine(stdout io.Writer, shape newscrop.Shape, text string) {
+	fmt.Fprintf(stdout, "%d:%d %s\n", shape.Width, shape.Height, text)
+}
+
+func describeCrop(rank int, crop newscrop.Crop) string {
+	area := crop.Area
+	return fmt.Sprintf("#%d %d,%d,%d,%d score %d", rank, area.Min.X, area.Min.Y, area.Dx(), area.Dy(), crop.Score)
+}
+
+func describeLeftOut(lost newscrop.LeftOut) string {
+	return fmt.Sprintf("leaves out wanted %d: %v", lost.Index+1, lost.Reason)
 }
