@@ -21,8 +21,6 @@ type scene struct {
 	isColored, isJPEG bool
 }
 
-func gray(level int) color.RGBA { return color.RGBA{uint8(level), uint8(level), uint8(level), 255} }
-
 func (s scene) photo(t *testing.T, rng *rand.Rand) image.Image {
 	photo := image.NewRGBA(s.bounds)
 	paint(photo, s.bounds, s.background)
@@ -76,8 +74,6 @@ func TestGrainDoesNotHideABirdInAnOvercastSky(t *testing.T) {
 		}
 	}
 }
-
-func between(rng *rand.Rand, least, most int) int { return least + rng.Intn(most-least+1) }
 
 // randomScene draws one of the scenes that README.md describes, with a shorter side of `short`.
 func randomScene(rng *rand.Rand, short int) scene {

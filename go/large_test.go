@@ -13,7 +13,7 @@ func TestAHundredMegapixels(t *testing.T) {
 	photo := image.NewRGBA(image.Rect(0, 0, 12000, 8400))
 	subject := image.Rect(10000, 1000, 10800, 2000)
 	paint(photo, subject, color.RGBA{R: 255, A: 255})
-	for _, choice := range mustChoose(t, photo, Request{Shapes: deskShapes, Count: 3}) {
+	for _, choice := range mustChoose(t, photo, Request{Shapes: widescreenSquareStrip, Count: 3}) {
 		if len(choice.Crops) != 3 || !subject.In(choice.Crops[0].Area) {
 			t.Errorf("%v should have three crops, and start with the subject", choice)
 		}
@@ -40,7 +40,7 @@ func TestASubjectIsCenteredOnAPhotoOfRealSize(t *testing.T) {
 func TestVeryThinPhotos(t *testing.T) {
 	rng := rand.New(rand.NewSource(3))
 	for _, bounds := range []image.Rectangle{image.Rect(0, 0, 3_000_000, 1), image.Rect(0, 0, 1, 3_000_000)} {
-		choices := mustChoose(t, noisyPhoto(rng, bounds), Request{Shapes: deskShapes, Count: 1000})
+		choices := mustChoose(t, noisyPhoto(rng, bounds), Request{Shapes: widescreenSquareStrip, Count: 1000})
 		if choices[0].Available() || !choices[1].Available() {
 			t.Errorf("%v should have a square and no banner", bounds)
 		}
@@ -62,7 +62,7 @@ func crowd(bounds image.Rectangle, columns, rows int) []image.Rectangle {
 
 func TestACrowdThatCannotBeCut(t *testing.T) {
 	photo := image.NewRGBA(image.Rect(0, 0, 6000, 4000))
-	shapes := append([]Shape{{Width: 3, Height: 2}}, deskShapes...)
+	shapes := append([]Shape{{Width: 3, Height: 2}}, widescreenSquareStrip...)
 	choices := mustChoose(t, photo, Request{Shapes: shapes, Uncut: crowd(photo.Rect, 20, 10), Count: 3})
 	for i, choice := range choices {
 		if choice.Available() != (i == 0) {
@@ -110,7 +110,7 @@ func BenchmarkChoose24Megapixels(b *testing.B) {
 		{"every crop of a lattice", lattice(photo.Rect, 100), math.MaxInt},
 	} {
 		b.Run(c.name, func(b *testing.B) {
-			timeRequest(b, photo, Request{Shapes: deskShapes, Uncut: c.uncut, Count: c.count})
+			timeRequest(b, photo, Request{Shapes: widescreenSquareStrip, Uncut: c.uncut, Count: c.count})
 		})
 	}
 }

@@ -9,60 +9,6 @@ import (
 	"testing"
 )
 
-// subjectsOf returns the essential boxes, and the wanted ones that the choice keeps.
-func subjectsOf(request Request, choice Choice) []image.Rectangle {
-	subjects := slices.Clone(request.Essential)
-	for i, box := range request.Wanted {
-		if !slices.ContainsFunc(choice.LeftOut, func(lost LeftOut) bool { return lost.Index == i }) {
-			subjects = append(subjects, box)
-		}
-	}
-	return subjects
-}
-
-// marginLeft returns how much of the margin all of the crops leave. An edge that's on the
-// photograph's own leaves any margin.
-func marginLeft(bounds image.Rectangle, request Request, choice Choice) int {
-	left := request.Margin
-	for _, box := range subjectsOf(request, choice) {
-		for _, crop := range choice.Crops {
-			for _, edge := range []struct{ photo, crop, gap int }{
-				{bounds.Min.X, crop.Area.Min.X, box.Min.X - crop.Area.Min.X},
-				{bounds.Min.Y, crop.Area.Min.Y, box.Min.Y - crop.Area.Min.Y},
-				{bounds.Max.X, crop.Area.Max.X, crop.Area.Max.X - box.Max.X},
-				{bounds.Max.Y, crop.Area.Max.Y, crop.Area.Max.Y - box.Max.Y},
-			} {
-				if edge.crop != edge.photo {
-					left = min(left, edge.gap)
-				}
-			}
-		}
-	}
-	return left
-}
-
-// drawnLarger asks for a margin as editors used to, by drawing the choice's subjects too large.
-func drawnLarger(bounds image.Rectangle, request Request, choice Choice, margin int) Request {
-	drawn := Request{Shapes: []Shape{choice.Shape}, Uncut: slices.Concat(request.Uncut, request.Wanted), Count: 1}
-	for _, box := range subjectsOf(request, choice) {
-		drawn.Essential = append(drawn.Essential, box.Inset(-margin).Intersect(bounds))
-	}
-	return drawn
-}
-
-// checkMargin lets the crops leave less than the margin only if a pixel more makes the shape unavailable.
-func checkMargin(t testing.TB, bounds image.Rectangle, request Request, choice Choice) {
-	t.Helper()
-	left := marginLeft(bounds, request, choice)
-	if left == request.Margin {
-		return
-	}
-	roomier, err := Choose(image.NewRGBA(bounds), drawnLarger(bounds, request, choice, left+1))
-	if err != nil || roomier[0].Available() {
-		t.Errorf("%v leaves %d of a margin of %d, but a pixel more gets %v and error %v", choice, left, request.Margin, roomier, err)
-	}
-}
-
 // Small photographs are also checked by a search of every rectangle.
 func TestAMarginShrinksOnlyIfItMustAndChangesNoLossOrScore(t *testing.T) {
 	for side, times := range map[int]int{16: 2000, 400: 200} {

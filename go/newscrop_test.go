@@ -15,131 +15,13 @@ import (
 	"testing"
 )
 
-var deskShapes = []Shape{{Width: 16, Height: 9}, {Width: 1, Height: 1}, {Width: 1, Height: 3}}
-
-func paint(photo draw.Image, area image.Rectangle, paint color.Color) {
-	draw.Draw(photo, area, image.NewUniform(paint), image.Point{}, draw.Src)
-}
-
-func noisyPhoto(rng *rand.Rand, bounds image.Rectangle) *image.RGBA {
-	photo := image.NewRGBA(bounds)
-	rng.Read(photo.Pix)
-	return photo
-}
-
-func randomBoxes(rng *rand.Rand, bounds image.Rectangle, count, maxSide int) []image.Rectangle {
-	boxes := make([]image.Rectangle, count)
-	for i := range boxes {
-		corner := bounds.Min.Add(image.Pt(rng.Intn(bounds.Dx()), rng.Intn(bounds.Dy())))
-		boxes[i] = image.Rect(0, 0, 1+rng.Intn(maxSide), 1+rng.Intn(maxSide)).Add(corner).Intersect(bounds)
-	}
-	return boxes
-}
-
-func pixels(area image.Rectangle) int { return area.Dx() * area.Dy() }
-
-func mustChoose(t testing.TB, photo image.Image, request Request) []Choice {
-	t.Helper()
-	choices, err := Choose(photo, request)
-	checkAnswer(t, photo.Bounds(), request, choices, err)
-	return choices
-}
-
-// checkAnswer checks every crop and every reason against the rules, with Go's own geometry.
-func checkAnswer(t testing.TB, bounds image.Rectangle, request Request, choices []Choice, err error) {
-	t.Helper()
-	if err != nil || len(choices) != len(request.Shapes) {
-		t.Fatalf("got %d choices for %d shapes, and error %v", len(choices), len(request.Shapes), err)
-	}
-	for i, choice := range choices {
-		shape := request.Shapes[i]
-		if choice.Shape != shape || len(choice.Crops) > request.Count {
-			t.Errorf("asked for %d of %v, and got %v", request.Count, shape, choice)
-		}
-		var reason Reason
-		if !choice.Available() {
-			reason = reasonToLose(bounds, shape, request.Essential)
-		}
-		if choice.Reason != reason {
-			t.Errorf("%v should have the reason %v", choice, reason)
-		}
-		checkLeftOut(t, bounds, request, choice)
-		checkMargin(t, bounds, request, choice)
-		for at, crop := range choice.Crops {
-			area := crop.Area
-			for _, earlier := range choice.Crops[:at] {
-				shared := pixels(area.Intersect(earlier.Area))
-				if earlier.Score < crop.Score || 3*shared > 2*(pixels(area)+pixels(earlier.Area)-shared) {
-					t.Errorf("%v is better than %v, or a near copy of it", crop, earlier)
-				}
-			}
-			if area.Empty() || !area.In(bounds) {
-				t.Errorf("%v isn't a part of the photograph", area)
-			}
-			if area.Dx()*shape.Height != area.Dy()*shape.Width || area.Dx() < shape.MinWidth {
-				t.Errorf("%v isn't of shape %v", area, shape)
-			}
-			for _, box := range request.Essential {
-				if !box.In(area) {
-					t.Errorf("%v loses essential box %v", area, box)
-				}
-			}
-			for _, box := range request.Uncut {
-				if box.Overlaps(area) && !box.In(area) {
-					t.Errorf("%v cuts box %v", area, box)
-				}
-			}
-		}
-	}
-}
-
-// checkLeftOut works out the list that's true of the choice's crops, and compares it with the one given.
-func checkLeftOut(t testing.TB, bounds image.Rectangle, request Request, choice Choice) {
-	t.Helper()
-	var want []LeftOut
-	kept := slices.Clone(request.Essential)
-	for i, box := range request.Wanted {
-		switch {
-		case !slices.ContainsFunc(choice.Crops, func(crop Crop) bool { return !box.In(crop.Area) }):
-			kept = append(kept, box)
-		case !slices.ContainsFunc(choice.Crops, func(crop Crop) bool { return box.Overlaps(crop.Area) }):
-			want = append(want, LeftOut{i, reasonToLose(bounds, choice.Shape, append(kept, box))})
-		default:
-			t.Errorf("wanted box %v is cut, or is in only some of %v", box, choice.Crops)
-		}
-	}
-	if !slices.Equal(choice.LeftOut, want) {
-		t.Errorf("%v should leave out %v", choice, want)
-	}
-}
-
-// reasonToLose gives the reason if no crop that holds the boxes qualifies. The largest crop of a
-// shape can slide to hold whatever a smaller one does.
-func reasonToLose(bounds image.Rectangle, shape Shape, boxes []image.Rectangle) Reason {
-	var around image.Rectangle
-	for _, box := range boxes {
-		around = around.Union(box)
-	}
-	width := min(bounds.Dx(), bounds.Dy()*shape.Width/shape.Height)
-	for width*shape.Height%shape.Width != 0 {
-		width--
-	}
-	switch {
-	case width < max(shape.MinWidth, 1):
-		return TooSmall
-	case width < around.Dx() || width*shape.Height/shape.Width < around.Dy():
-		return NoRoom
-	}
-	return WouldCut
-}
-
 func TestRulesHoldOnRandomRequests(t *testing.T) {
 	rng := rand.New(rand.NewSource(1))
 	seen := map[bool]int{}
 	for range 100 {
 		bounds := image.Rect(0, 0, 1+rng.Intn(900), 1+rng.Intn(900)).Add(image.Pt(rng.Intn(99)-50, rng.Intn(99)-50))
 		request := Request{
-			Shapes:    append([]Shape{{1 + rng.Intn(20), 1 + rng.Intn(20), rng.Intn(300)}}, deskShapes...),
+			Shapes:    append([]Shape{{1 + rng.Intn(20), 1 + rng.Intn(20), rng.Intn(300)}}, widescreenSquareStrip...),
 			Essential: randomBoxes(rng, bounds, rng.Intn(3), 100),
 			Uncut:     randomBoxes(rng, bounds, rng.Intn(10), 200),
 			Count:     1 + rng.Intn(5),
@@ -151,25 +33,6 @@ func TestRulesHoldOnRandomRequests(t *testing.T) {
 	if seen[true] < 100 || seen[false] < 50 {
 		t.Errorf("the requests were too one-sided to show much: %v", seen)
 	}
-}
-
-// anyCropQualifies tries every size and position.
-func anyCropQualifies(bounds image.Rectangle, shape Shape, request Request) bool {
-	for width := max(shape.MinWidth, 1); width <= bounds.Dx(); width++ {
-		if width*shape.Height%shape.Width != 0 {
-			continue
-		}
-		for i := range pixels(bounds) {
-			corner := bounds.Min.Add(image.Pt(i%bounds.Dx(), i/bounds.Dx()))
-			area := image.Rect(0, 0, width, width*shape.Height/shape.Width).Add(corner)
-			isLost := func(box image.Rectangle) bool { return !box.In(area) }
-			isCut := func(box image.Rectangle) bool { return box.Overlaps(area) && !box.In(area) }
-			if area.In(bounds) && !slices.ContainsFunc(request.Essential, isLost) && !slices.ContainsFunc(request.Uncut, isCut) {
-				return true
-			}
-		}
-	}
-	return false
 }
 
 // A request that got stricter on its way to the library would still pass mustChoose.
@@ -226,7 +89,7 @@ func TestWhatIsTransparentCountsAsBlack(t *testing.T) {
 		for i := range pixels(hole) {
 			photo.Set(hole.Min.X+i%hole.Dx(), hole.Min.Y+i/hole.Dx(), inHole)
 		}
-		return mustChoose(t, photo, Request{Shapes: deskShapes, Count: 2})
+		return mustChoose(t, photo, Request{Shapes: widescreenSquareStrip, Count: 2})
 	}
 
 	want := choose(image.NewRGBA(bounds), color.Black)
@@ -267,8 +130,8 @@ func TestBadRequestsAreRefused(t *testing.T) {
 		{&image.RGBA{}, Request{Count: 1}, ErrPhoto, ""},
 		{short, Request{Count: 1}, ErrPhoto, ""},
 		{&image.Gray{Pix: make([]byte, 80), Stride: 9, Rect: image.Rect(0, 0, 9, 9)}, Request{Count: 1}, ErrPhoto, ""},
-		{photo, Request{Shapes: deskShapes}, ErrCount, ""},
-		{photo, Request{Shapes: deskShapes, Count: 1, Margin: -1}, ErrMargin, ""},
+		{photo, Request{Shapes: widescreenSquareStrip}, ErrCount, ""},
+		{photo, Request{Shapes: widescreenSquareStrip, Count: 1, Margin: -1}, ErrMargin, ""},
 		{photo, Request{Count: 1, Margin: math.MinInt}, ErrMargin, ""},
 		{photo, Request{Shapes: []Shape{{1, 1, 0}, {7, 0, 0}}, Count: 1}, ErrShape, "Width:7"},
 		{photo, Request{Essential: outside, Uncut: good, Count: 1}, ErrBox, "essential box (9,10)-(20,20)"},
@@ -298,7 +161,7 @@ func photosOfEachKind(bounds image.Rectangle) []image.Image {
 }
 
 func TestEachKindOfPhotoIsRefusedIfItCannotBeRead(t *testing.T) {
-	request := Request{Shapes: deskShapes, Count: 1}
+	request := Request{Shapes: widescreenSquareStrip, Count: 1}
 	bad := []image.Image{nil, image.Black}
 	for _, photo := range photosOfEachKind(image.Rect(0, 0, 8, 8)) {
 		mustChoose(t, photo, request)
@@ -335,7 +198,7 @@ func TestGoroutinesCanShareAPhoto(t *testing.T) {
 	start := make(chan struct{})
 	var group sync.WaitGroup
 	for range 16 {
-		request := Request{Shapes: deskShapes, Uncut: randomBoxes(rng, photo.Rect, 5, 100), Count: 3}
+		request := Request{Shapes: widescreenSquareStrip, Uncut: randomBoxes(rng, photo.Rect, 5, 100), Count: 3}
 		request.Wanted = randomBoxes(rng, photo.Rect, rng.Intn(5), 100)
 		request.Margin = 20 * rng.Intn(3)
 		want := mustChoose(t, photo, request)

@@ -86,7 +86,7 @@ func TestTheAnswerDoesNotDependOnWhereThePixelsAreKept(t *testing.T) {
 		t.Run(fmt.Sprint(i), func(t *testing.T) {
 			original, part := noisyPhoto(rng, frameBounds), randomBoxes(rng, frameBounds, 1, 300)[0]
 			copy(pix, original.Pix)
-			request := Request{Shapes: deskShapes, Count: 3}
+			request := Request{Shapes: widescreenSquareStrip, Count: 3}
 			checkSameAnswer(t, frameOf(pix), request, mustChoose(t, original, request))
 			checkSameAnswer(t, frameOf(pix).SubImage(part), request, mustChoose(t, original.SubImage(part), request))
 		})
@@ -97,7 +97,7 @@ func TestAnRGBAPhotoIsNotCopied(t *testing.T) {
 	photo := image.NewRGBA(image.Rect(0, 0, 3000, 2000))
 	var before, after runtime.MemStats
 	runtime.ReadMemStats(&before)
-	mustChoose(t, photo, Request{Shapes: deskShapes, Count: 3})
+	mustChoose(t, photo, Request{Shapes: widescreenSquareStrip, Count: 3})
 	runtime.ReadMemStats(&after)
 	if allocated := after.TotalAlloc - before.TotalAlloc; allocated > uint64(len(photo.Pix)/100) {
 		t.Errorf("a call allocated %d bytes", allocated)

@@ -9,10 +9,6 @@ import (
 	"testing"
 )
 
-var bannerSquareStrip = []Shape{{Width: 3, Height: 1}, {Width: 1, Height: 1}, {Width: 1, Height: 3}}
-
-func boxAt(x, y, width, height int) image.Rectangle { return image.Rect(x, y, x+width, y+height) }
-
 // markByHand goes down the wanted boxes as the desk used to, making each essential if the shape is
 // then still available, and uncut if not.
 func markByHand(request Request, isAvailable func(Request) bool) Request {
