@@ -25,6 +25,30 @@ func chooseInTime(t *testing.T, request Request) []Choice {
 	return choices
 }
 
+// crowd covers a photograph with boxes that overlap their neighbors, so that any crop short of the
+// whole cuts one. It's slow, as every size has to be ruled out.
+func crowd(bounds image.Rectangle, columns, rows int) []image.Rectangle {
+	rng := rand.New(rand.NewSource(4))
+	width, height := bounds.Dx()/columns, bounds.Dy()/rows
+	var boxes []image.Rectangle
+	for i := range columns * rows {
+		box := image.Rect(0, 0, width, height).Add(image.Pt(i%columns*width, i/columns*height))
+		boxes = append(boxes, box.Inset(-1-rng.Intn(width/4)).Intersect(bounds))
+	}
+	return boxes
+}
+
+func TestACrowdThatCannotBeCut(t *testing.T) {
+	photo := image.NewRGBA(image.Rect(0, 0, 6000, 4000))
+	shapes := append([]Shape{{Width: 3, Height: 2}}, widescreenSquareStrip...)
+	choices := mustChoose(t, photo, Request{Shapes: shapes, Uncut: crowd(photo.Rect, 20, 10), Count: 3})
+	for i, choice := range choices {
+		if choice.Available() != (i == 0) {
+			t.Errorf("only the whole photograph should be available, but got %v", choice)
+		}
+	}
+}
+
 // stand returns rows of 100 faces. Each row is offset by half a seat, and overlaps the one behind it.
 func stand(rows int) []image.Rectangle {
 	boxes := make([]image.Rectangle, 100*rows)

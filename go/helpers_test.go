@@ -41,3 +41,12 @@ func randomBoxes(rng *rand.Rand, bounds image.Rectangle, count, maxSide int) []i
 	}
 	return boxes
 }
+
+// team returns four rows of ten faces, from the top, for a photograph of 6000 by 4000.
+func team() []image.Rectangle {
+	boxes := make([]image.Rectangle, 40)
+	for i := range boxes {
+		boxes[i] = boxAt(300+i%10*550, 800+i/10*600, 200, 260)
+	}
+	return boxes
+}

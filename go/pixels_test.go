@@ -3,11 +3,48 @@ package newscrop
 import (
 	"fmt"
 	"image"
+	"image/color"
+	"image/draw"
 	"math/rand"
 	"reflect"
 	"runtime"
 	"testing"
 )
+
+func TestWhatIsTransparentCountsAsBlack(t *testing.T) {
+	bounds, hole := image.Rect(0, 0, 300, 100), image.Rect(220, 40, 240, 60)
+	choose := func(photo draw.Image, inHole color.Color) []Choice {
+		paint(photo, bounds, color.White)
+		for i := range pixels(hole) {
+			photo.Set(hole.Min.X+i%hole.Dx(), hole.Min.Y+i/hole.Dx(), inHole)
+		}
+		return mustChoose(t, photo, Request{Shapes: widescreenSquareStrip, Count: 2})
+	}
+
+	want := choose(image.NewRGBA(bounds), color.Black)
+	for _, photo := range []draw.Image{image.NewRGBA(bounds), image.NewNRGBA(bounds)} {
+		if got := choose(photo, color.NRGBA{R: 255, G: 255, B: 255}); !reflect.DeepEqual(got, want) {
+			t.Errorf("%T: got %v, want %v", photo, got, want)
+		}
+	}
+}
+
+func TestEachKindOfImageIsReadInItsOwnCoordinates(t *testing.T) {
+	bounds, subject := image.Rect(100, 50, 400, 150), image.Rect(290, 90, 310, 110)
+	for _, photo := range []draw.Image{
+		image.NewRGBA(bounds),
+		image.NewNRGBA(bounds),
+		image.NewGray(bounds),
+		noisyPhoto(rand.New(rand.NewSource(1)), image.Rect(0, 0, 500, 150)).SubImage(bounds).(draw.Image),
+	} {
+		paint(photo, bounds, color.Black)
+		paint(photo, subject, color.White)
+		choices := mustChoose(t, photo, Request{Shapes: []Shape{{Width: 1, Height: 1, MinWidth: 100}}, Count: 1})
+		if got, want := choices[0].Crops[0].Area, image.Rect(250, 50, 350, 150); got != want {
+			t.Errorf("%T: got %v, want %v", photo, got, want)
+		}
+	}
+}
 
 const frameBytes = 4 * 300 * 100
 

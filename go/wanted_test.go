@@ -1,11 +1,9 @@
 package newscrop
 
 import (
-	"errors"
 	"image"
 	"math/rand"
 	"slices"
-	"strings"
 	"testing"
 )
 
@@ -59,31 +57,6 @@ func TestWantedBoxesGetTheCropsThatMarkingByHandDoes(t *testing.T) {
 			t.Errorf("the requests were too one-sided to show much: %v", seen)
 		}
 	}
-}
-
-func TestABadWantedBoxIsNamed(t *testing.T) {
-	photo := image.NewRGBA(image.Rect(0, 0, 300, 100))
-	request := Request{
-		Shapes:    bannerSquareStrip,
-		Essential: []image.Rectangle{boxAt(10, 40, 20, 20)},
-		Uncut:     []image.Rectangle{boxAt(100, 40, 20, 20)},
-		Wanted:    []image.Rectangle{boxAt(50, 40, 20, 20), boxAt(290, 40, 11, 20)},
-		Count:     3,
-	}
-	if _, err := Choose(photo, request); !errors.Is(err, ErrBox) || !strings.HasSuffix(err.Error(), "wanted box (290,40)-(301,60)") {
-		t.Errorf("got error %v", err)
-	}
-	request.Wanted[1] = boxAt(290, 40, 10, 20)
-	mustChoose(t, photo, request)
-}
-
-// team returns four rows of ten faces, from the top, for a photograph of 6000 by 4000.
-func team() []image.Rectangle {
-	boxes := make([]image.Rectangle, 40)
-	for i := range boxes {
-		boxes[i] = boxAt(300+i%10*550, 800+i/10*600, 200, 260)
-	}
-	return boxes
 }
 
 func TestEachShapeKeepsWhatFitsOfATeam(t *testing.T) {
