@@ -157,8 +157,9 @@ func drawnLarger(bounds image.Rectangle, request Request, choice Choice, margin 
 	return drawn
 }
 
-// anyCropQualifies tries every size and position.
-func anyCropQualifies(bounds image.Rectangle, shape Shape, request Request) bool {
+// anyCropQualifies tries every size and position, for a crop that holds the essential boxes and cuts
+// no uncut one.
+func anyCropQualifies(bounds image.Rectangle, shape Shape, essential, uncut []image.Rectangle) bool {
 	for width := max(shape.MinWidth, 1); width <= bounds.Dx(); width++ {
 		if width*shape.Height%shape.Width != 0 {
 			continue
@@ -168,7 +169,7 @@ func anyCropQualifies(bounds image.Rectangle, shape Shape, request Request) bool
 			area := image.Rect(0, 0, width, width*shape.Height/shape.Width).Add(corner)
 			isLost := func(box image.Rectangle) bool { return !box.In(area) }
 			isCut := func(box image.Rectangle) bool { return box.Overlaps(area) && !box.In(area) }
-			if area.In(bounds) && !slices.ContainsFunc(request.Essential, isLost) && !slices.ContainsFunc(request.Uncut, isCut) {
+			if area.In(bounds) && !slices.ContainsFunc(essential, isLost) && !slices.ContainsFunc(uncut, isCut) {
 				return true
 			}
 		}

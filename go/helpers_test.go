@@ -42,6 +42,29 @@ func randomBoxes(rng *rand.Rand, bounds image.Rectangle, count, maxSide int) []i
 	return boxes
 }
 
+// A photograph with sides of up to this is small enough for a search of every rectangle.
+const searchableSide = 16
+
+// A requestMix says what sort of photographs and requests to draw. Each request has one shape.
+type requestMix struct {
+	photoSide, essentialSide int // These are the longest that may be drawn.
+	leastWanted, mostWanted  int
+	count                    int
+}
+
+func (m requestMix) draw(rng *rand.Rand) (*image.RGBA, Request) {
+	side := m.photoSide
+	bounds := boxAt(rng.Intn(99)-50, rng.Intn(99)-50, 1+rng.Intn(side), 1+rng.Intn(side))
+	photo := noisyPhoto(rng, bounds)
+	return photo, Request{
+		Shapes:    []Shape{{1 + rng.Intn(3), 1 + rng.Intn(3), rng.Intn(side / 3)}},
+		Essential: randomBoxes(rng, bounds, rng.Intn(2), m.essentialSide),
+		Uncut:     randomBoxes(rng, bounds, rng.Intn(3), side/2),
+		Wanted:    randomBoxes(rng, bounds, between(rng, m.leastWanted, m.mostWanted), side/4),
+		Count:     m.count,
+	}
+}
+
 // team returns four rows of ten faces, from the top, for a photograph of 6000 by 4000.
 func team() []image.Rectangle {
 	boxes := make([]image.Rectangle, 40)

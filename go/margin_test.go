@@ -11,19 +11,13 @@ import (
 
 // Small photographs are also checked by a search of every rectangle.
 func TestAMarginShrinksOnlyIfItMustAndChangesNoLossOrScore(t *testing.T) {
-	for side, times := range map[int]int{16: 2000, 400: 200} {
+	for side, times := range map[int]int{searchableSide: 2000, 400: 200} {
 		rng := rand.New(rand.NewSource(8))
 		var whole, shrunk, sameCrops int
+		mix := requestMix{photoSide: side, essentialSide: side / 8, leastWanted: 0, mostWanted: 3, count: 9}
 		for range times {
-			bounds := boxAt(rng.Intn(99)-50, rng.Intn(99)-50, 1+rng.Intn(side), 1+rng.Intn(side))
-			photo, shape := noisyPhoto(rng, bounds), Shape{1 + rng.Intn(3), 1 + rng.Intn(3), rng.Intn(side / 3)}
-			request := Request{
-				Shapes:    []Shape{shape},
-				Essential: randomBoxes(rng, bounds, rng.Intn(2), side/8),
-				Uncut:     randomBoxes(rng, bounds, rng.Intn(3), side/2),
-				Wanted:    randomBoxes(rng, bounds, rng.Intn(4), side/4),
-				Count:     9,
-			}
+			photo, request := mix.draw(rng)
+			bounds, shape := photo.Rect, request.Shapes[0]
 			plain := mustChoose(t, photo, request)[0]
 			request.Margin = 1 + rng.Intn(side/4)
 			got := mustChoose(t, photo, request)[0]
@@ -42,7 +36,8 @@ func TestAMarginShrinksOnlyIfItMustAndChangesNoLossOrScore(t *testing.T) {
 				whole++
 			} else {
 				shrunk++
-				if side == 16 && anyCropQualifies(bounds, shape, drawnLarger(bounds, request, got, left+1)) {
+				roomier := drawnLarger(bounds, request, got, left+1)
+				if side == searchableSide && anyCropQualifies(bounds, shape, roomier.Essential, roomier.Uncut) {
 					t.Errorf("%+v in %v: %v could have left more than %d", request, bounds, got, left)
 				}
 			}

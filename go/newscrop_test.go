@@ -42,7 +42,7 @@ func TestAShapeIsUnavailableOnlyIfNoCropQualifies(t *testing.T) {
 			Uncut:     randomBoxes(rng, bounds, rng.Intn(5), 8),
 			Count:     1,
 		}
-		want := anyCropQualifies(bounds, shape, request)
+		want := anyCropQualifies(bounds, shape, request.Essential, request.Uncut)
 		if got := mustChoose(t, image.NewRGBA(bounds), request)[0].Available(); got != want {
 			t.Errorf("%+v in %v: got available %v, want %v", request, bounds, got, want)
 		}

@@ -24,22 +24,16 @@ func markByHand(request Request, isAvailable func(Request) bool) Request {
 
 // Small photographs are marked by a search of every rectangle, and larger ones by asking Choose.
 func TestWantedBoxesGetTheCropsThatMarkingByHandDoes(t *testing.T) {
-	for side, times := range map[int]int{16: 2000, 400: 100} {
+	for side, times := range map[int]int{searchableSide: 2000, 400: 100} {
 		rng := rand.New(rand.NewSource(7))
 		seen := map[Reason]int{}
+		mix := requestMix{photoSide: side, essentialSide: side / 4, leastWanted: 1, mostWanted: 8, count: 3}
 		for range times {
-			bounds := boxAt(rng.Intn(99)-50, rng.Intn(99)-50, 1+rng.Intn(side), 1+rng.Intn(side))
-			photo, shape := noisyPhoto(rng, bounds), Shape{1 + rng.Intn(3), 1 + rng.Intn(3), rng.Intn(side / 3)}
-			request := Request{
-				Shapes:    []Shape{shape},
-				Essential: randomBoxes(rng, bounds, rng.Intn(2), side/4),
-				Uncut:     randomBoxes(rng, bounds, rng.Intn(3), side/2),
-				Wanted:    randomBoxes(rng, bounds, 1+rng.Intn(8), side/4),
-				Count:     3,
-			}
+			photo, request := mix.draw(rng)
+			bounds, shape := photo.Rect, request.Shapes[0]
 			byHand := markByHand(request, func(tried Request) bool {
-				if side == 16 {
-					return anyCropQualifies(bounds, shape, tried)
+				if side == searchableSide {
+					return anyCropQualifies(bounds, shape, tried.Essential, tried.Uncut)
 				}
 				return mustChoose(t, photo, tried)[0].Available()
 			})
