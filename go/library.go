@@ -44,27 +44,31 @@ func callLibrary(photo *image.RGBA, request Request) ([]Choice, error) {
 	defer C.free(unsafe.Pointer(heap))
 	defer C.newscrop_free_heap(heap)
 
-	origin := photo.Rect.Min
+	origin, marks := photo.Rect.Min, listMarks(request)
 	var result C.newscrop_ChoiceListOrProblem
 	status := C.choose_crops(
 		heap, (*C.uint8_t)(unsafe.SliceData(photo.Pix)), C.size_t(len(photo.Pix)),
 		C.int64_t(photo.Rect.Dx()), C.int64_t(photo.Rect.Dy()), C.int64_t(photo.Stride),
-		toShapes(request.Shapes), toMarks(request, origin),
+		toShapes(request.Shapes), toMarks(marks, origin),
 		C.int64_t(request.Count), C.int64_t(request.Margin), &result)
 	if status != C.newscrop_RETURNED {
 		return nil, fmt.Errorf("newscrop: the library stopped: %s", C.GoString(C.newscrop_stopped()))
 	}
 	if result.kind == C.newscrop_ChoiceListOrProblem_failed {
-		return nil, fromProblem((*C.newscrop_Problem)(unsafe.Pointer(&result.anon0)), request)
+		return nil, fromProblem(payload[C.newscrop_Problem](&result.anon0), request.Shapes, marks)
 	}
 
-	list := (*C.newscrop_ChoiceList)(unsafe.Pointer(&result.anon0))
+	list := payload[C.newscrop_ChoiceList](&result.anon0)
 	choices := make([]Choice, list.size)
 	for i, choice := range unsafe.Slice(list.data, list.size) {
-		choices[i] = fromChoice(&choice, request.Shapes[i], origin, firstWanted(request))
+		choices[i] = fromChoice(&choice, request.Shapes[i], origin, marks)
 	}
 	return choices, nil
 }
+
+// payload returns what a variant holds, which is a T only if its kind says so. In C that's a union
+// with no name. Go has no unions, so cgo gives just its bytes, in a field that it calls anon0.
+func payload[T, Union any](anon0 *Union) *T { return (*T)(unsafe.Pointer(anon0)) }
 
 func toShapes(shapes []Shape) C.newscrop_ShapeSlice {
 	list := make([]C.newscrop_Shape, len(shapes))
@@ -78,42 +82,52 @@ func toShapes(shapes []Shape) C.newscrop_ShapeSlice {
 	return C.newscrop_ShapeSlice{data: unsafe.SliceData(list), size: C.size_t(len(list))}
 }
 
-// The essential boxes come first and the wanted ones last, which firstWanted and fromProblem rely on.
-func toMarks(request Request, origin image.Point) C.newscrop_MarkSlice {
-	var list []C.newscrop_Mark
-	for _, box := range request.Essential {
-		list = append(list, toMark(box.Sub(origin), C.newscrop_Protection_essential))
+// A mark is one of a request's boxes, and says where in the request it came from.
+type mark struct {
+	box        image.Rectangle
+	protection C.newscrop_Protection
+	listName   string
+	index      int
+}
+
+// listMarks joins the request's boxes into the one list that the library takes. The library names a
+// box by its position in this list, and refuses the first that's bad.
+func listMarks(request Request) []mark {
+	var marks []mark
+	add := func(boxes []image.Rectangle, protection C.newscrop_Protection, listName string) {
+		for index, box := range boxes {
+			marks = append(marks, mark{box, protection, listName, index})
+		}
 	}
-	for _, box := range request.Uncut {
-		list = append(list, toMark(box.Sub(origin), C.newscrop_Protection_uncut))
-	}
-	for _, box := range request.Wanted {
-		list = append(list, toMark(box.Sub(origin), C.newscrop_Protection_wanted))
+	add(request.Essential, C.newscrop_Protection_essential, "essential")
+	add(request.Uncut, C.newscrop_Protection_uncut, "uncut")
+	add(request.Wanted, C.newscrop_Protection_wanted, "wanted")
+	return marks
+}
+
+func toMarks(marks []mark, origin image.Point) C.newscrop_MarkSlice {
+	list := make([]C.newscrop_Mark, len(marks))
+	for i, m := range marks {
+		list[i] = C.newscrop_Mark{box: toRect(m.box.Sub(origin)), protection: m.protection}
 	}
 	return C.newscrop_MarkSlice{data: unsafe.SliceData(list), size: C.size_t(len(list))}
 }
 
-// firstWanted returns the position of the first wanted box among the marks.
-func firstWanted(request Request) int { return len(request.Essential) + len(request.Uncut) }
-
-func toMark(box image.Rectangle, protection C.newscrop_Protection) C.newscrop_Mark {
-	return C.newscrop_Mark{
-		box: C.newscrop_Rect{
-			left:   C.int64_t(box.Min.X),
-			top:    C.int64_t(box.Min.Y),
-			right:  C.int64_t(box.Max.X),
-			bottom: C.int64_t(box.Max.Y),
-		},
-		protection: protection,
+func toRect(box image.Rectangle) C.newscrop_Rect {
+	return C.newscrop_Rect{
+		left:   C.int64_t(box.Min.X),
+		top:    C.int64_t(box.Min.Y),
+		right:  C.int64_t(box.Max.X),
+		bottom: C.int64_t(box.Max.Y),
 	}
 }
 
-func fromChoice(choice *C.newscrop_Choice, shape Shape, origin image.Point, firstWanted int) Choice {
+func fromChoice(choice *C.newscrop_Choice, shape Shape, origin image.Point, marks []mark) Choice {
 	if choice.kind == C.newscrop_Choice_unavailable {
-		return Choice{Shape: shape, Reason: fromReason(*(*C.newscrop_Reason)(unsafe.Pointer(&choice.anon0)))}
+		return Choice{Shape: shape, Reason: fromReason(*payload[C.newscrop_Reason](&choice.anon0))}
 	}
 
-	selection := (*C.newscrop_Selection)(unsafe.Pointer(&choice.anon0))
+	selection := payload[C.newscrop_Selection](&choice.anon0)
 	crops := make([]Crop, selection.crops.size)
 	for i, crop := range unsafe.Slice(selection.crops.data, selection.crops.size) {
 		area := image.Rect(int(crop.area.left), int(crop.area.top), int(crop.area.right), int(crop.area.bottom))
@@ -121,7 +135,7 @@ func fromChoice(choice *C.newscrop_Choice, shape Shape, origin image.Point, firs
 	}
 	var leftOut []LeftOut
 	for _, lost := range unsafe.Slice(selection.left_out.data, selection.left_out.size) {
-		leftOut = append(leftOut, LeftOut{Index: int(lost.at) - firstWanted, Reason: fromReason(lost.reason)})
+		leftOut = append(leftOut, LeftOut{Index: marks[lost.at].index, Reason: fromReason(lost.reason)})
 	}
 	return Choice{Shape: shape, Crops: crops, LeftOut: leftOut}
 }
@@ -138,22 +152,15 @@ func fromReason(reason C.newscrop_Reason) Reason {
 	panic("newscrop: the library gave a reason that this package doesn't know")
 }
 
-func fromProblem(problem *C.newscrop_Problem, request Request) error {
-	index := func() int { return int(*(*C.int64_t)(unsafe.Pointer(&problem.anon0))) }
-
+func fromProblem(problem *C.newscrop_Problem, shapes []Shape, marks []mark) error {
 	switch problem.kind {
 	case C.newscrop_Problem_bad_photo:
 		return ErrPhoto
 	case C.newscrop_Problem_bad_shape:
-		return fmt.Errorf("%w: %+v", ErrShape, request.Shapes[index()])
+		return fmt.Errorf("%w: %+v", ErrShape, shapes[*payload[C.int64_t](&problem.anon0)])
 	case C.newscrop_Problem_bad_mark:
-		if index() < len(request.Essential) {
-			return fmt.Errorf("%w: essential box %v", ErrBox, request.Essential[index()])
-		}
-		if index() < firstWanted(request) {
-			return fmt.Errorf("%w: uncut box %v", ErrBox, request.Uncut[index()-len(request.Essential)])
-		}
-		return fmt.Errorf("%w: wanted box %v", ErrBox, request.Wanted[index()-firstWanted(request)])
+		bad := marks[*payload[C.int64_t](&problem.anon0)]
+		return fmt.Errorf("%w: %s box %v", ErrBox, bad.listName, bad.box)
 	case C.newscrop_Problem_bad_count:
 		return ErrCount
 	case C.newscrop_Problem_bad_margin:
