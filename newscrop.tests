@@ -1,5 +1,5 @@
 import random
-import ./src/canvas { Canvas, red }
+import ./src/canvas { Canvas, red, scribbled }
 import ./src/samples {
   Sketches, Small, SmallMargin, SmallShape, Term, all_crops, essential, marks_in, roomiest_crops,
   uncut, wanted,
@@ -198,9 +198,7 @@ fn losses(choice: Choice) -> List<(Int, Reason)> {
 
 // The photograph is 300 by 100.
 fn choose_three(shape: Shape, marks: [Mark], margin: Int = 0) -> Choice {
-  var rng = random.new(1), canvas = Canvas(300, 100)
-  canvas.scribble(edit rng)
-  choose_crops(canvas.photo(), [shape], marks, 3, margin)[0]
+  choose_crops(scribbled(300, 100, 1).photo(), [shape], marks, 3, margin)[0]
 }
 
 fn wanted_faces(lefts: [Int]) -> List<Mark> { lefts.map(left => wanted(left, 40, 20, 20)) }
@@ -252,8 +250,7 @@ test "each shape gets the crops that it would if the boxes were marked for it by
   count: Term,
   seed: u64,
 ) {
-  var rng = random.new(seed), canvas = Canvas(width, height)
-  canvas.scribble(edit rng)
+  canvas = scribbled(width, height, seed)
   marks = marks_in(width, height, sketches)
   shapes = [small.shape(), square, strip]
   for i, choice in choose_crops(canvas.photo(), shapes, marks, count) {
@@ -333,8 +330,8 @@ test "a margin only narrows the crops to the roomiest, and changes no score, los
   margin: SmallMargin,
   seed: u64,
 ) {
-  var rng = random.new(seed), canvas = Canvas(width, height)
-  canvas.scribble(edit rng)
+  canvas = scribbled(width, height, seed)
+  var rng = random.new(~seed)
   marks = marks_in(width, height, sketches) + [wanted(rng.below(width), rng.below(height), 1, 1)]
   shapes = [small.shape(), square]
   plain = choose_crops(canvas.photo(), shapes, marks, 99)

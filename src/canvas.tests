@@ -46,15 +46,18 @@ pub fn Canvas.add_grain(edit self, area: Rect, levels: Int, edit rng: random.Rng
 }
 
 // Paints overlapping patches of any color or texture, so that no two parts are alike.
-pub fn Canvas.scribble(edit self, edit rng: random.Rng) {
+pub fn scribbled(width: Int, height: Int, seed: u64) -> Canvas {
+  var rng = random.new(seed), canvas = Canvas(width, height)
   for patch in 0..12 {
-    area = @random_part(edit rng)
+    area = canvas.random_part(edit rng)
     if patch % 4 == 0 {
-      @check(area)
+      canvas.check(area)
     } else {
-      @fill(area, [u8(rng.below(256)), u8(rng.below(256)), u8(rng.below(256))])
+      canvas.fill(area, [u8(rng.below(256)), u8(rng.below(256)), u8(rng.below(256))])
     }
   }
+
+  canvas
 }
 
 pub fn Canvas.random_part(self, edit rng: random.Rng) -> Rect {

@@ -1,5 +1,5 @@
 import random
-import ./canvas { Canvas, red }
+import ./canvas { Canvas, red, scribbled }
 import ./samples { Small }
 
 const patch = Rect.at(10, 10, 8, 8)
@@ -143,12 +143,6 @@ fn plain_contrast(grid: Grid, x: Int, y: Int) -> Int {
 
   mean = [totals[0] / count, totals[1] / count, totals[2] / count]
   apart(axes_at(grid, x, y), mean).pow(2) / 100
-}
-
-fn scribbled(width: Int, height: Int, seed: u64) -> Canvas {
-  var rng = random.new(seed), canvas = Canvas(width, height)
-  canvas.scribble(edit rng)
-  canvas
 }
 
 fn expect_plain_map(canvas: Canvas) {

@@ -1,5 +1,5 @@
 import random
-import ./canvas { Canvas, red }
+import ./canvas { Canvas, red, scribbled }
 import ./samples { Sketches, Small, essential, marks_in, uncut }
 
 fn scorer_of(canvas: Canvas, marks: [Mark] = []) -> Scorer {
@@ -134,10 +134,10 @@ fn plain_score(map: InterestMap, marks: [Mark], crop: Rect) -> F64 {
 }
 
 fn expect_plain_scores(width: Int, height: Int, marks: [Mark], seed: u64) {
-  var rng = random.new(seed), canvas = Canvas(width, height)
-  canvas.scribble(edit rng)
+  canvas = scribbled(width, height, seed)
   scorer = scorer_of(canvas, marks)
   map = InterestMap(canvas.photo())
+  var rng = random.new(~seed)  // The same seed would draw the patches again.
   for _ in 0..4 {
     crop = canvas.random_part(edit rng)
 
