@@ -91,7 +91,8 @@ fn measure_detail(grid: Grid, colors: [Color]) -> List<Int> {
 }
 
 // Grain covers so much more than a subject that it would outweigh it, and every edge of a crop
-// would seem to slice something. So only the detail that rises above it counts.
+// would seem to slice something. So only the detail that rises above it counts. This is measured in
+// each photograph, unlike photo.stet's `noise_level`, so that a clean one keeps its faint texture.
 fn without_grain(grid: Grid, detail: [Int]) -> List<Int> {
   grain = measure_grain(grid, detail)
   detail.map(amount => max(amount - grain, 0))
@@ -115,6 +116,9 @@ fn measure_grain(grid: Grid, detail: [Int]) -> Int {
 
   peaks.sort()
   median = peaks[peaks.size / 2]
+
+  // A tile is much smoother if it peaks over a quarter below the median. Detail is in whole levels,
+  // so one more is allowed for rounding. Otherwise very faint grain would seem uneven.
   is_even = peaks[peaks.size / 8] >= median - median / 4 - 1
   if is_even and median <= max_grain { median } else { 0 }
 }

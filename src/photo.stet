@@ -25,7 +25,9 @@ pub data Cell { red: Int, green: Int, blue: Int, texture: Int }
 // Square cells, row by row. The last row and column may reach past the photograph.
 pub data Grid { columns: Int, rows: Int, cell_size: Int, cells: List<Cell> }
 
-// A change of brightness up to this much is taken for the sensor's noise.
+// A change of brightness up to this much is taken for the sensor's noise. It comes off each pixel
+// of every photograph, even one that's too small or uneven for interest.stet's `without_grain` to
+// measure. That takes off any heavier grain, since a higher level here would hide faint texture.
 const noise_level = 6
 
 // Returns a grid with at most `max_cells` along each side.

@@ -60,6 +60,9 @@ fn is_near_copy(a: Rect, b: Rect) -> Bool {
   prove overlap_of(a, b) <= size_of(a)
   shared_area = a.intersection(b).area()
   prove shared_area == overlap_of(a, b) and a.area() == size_of(a) and b.area() == size_of(b)
+
+  // Together they cover a + b - shared. Sharing over two thirds of that is
+  // 3 * shared > 2 * (a + b - shared), which is this with `shared` moved to one side.
   5 * shared_area > 2 * (a.area() + b.area())
 }
 

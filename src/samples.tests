@@ -83,7 +83,7 @@ pub fn SmallShape.shape(self) -> Shape {
 
 pub type SmallMargin = Int where 0 <= it <= 13
 
-// Follows the ticket's words, edge by edge.
+// Says whether each edge is the margin away from every essential box, or is the photograph's own.
 fn is_roomy(crop: Rect, width: Int, height: Int, marks: [Mark], margin: Int) -> Bool {
   marks.filter(mark => mark.protection is :essential).all(mark => {
     (mark.box.left - crop.left >= margin or crop.left == 0)

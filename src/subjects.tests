@@ -47,7 +47,7 @@ test lost_by_square {
   0, [wanted(0, 0, 300, 100)]                             => []
 }
 
-// Follows the ticket's words, by crossing crops off a list of every rectangle.
+// Goes down the wanted boxes as README.md describes, crossing crops off a list of every rectangle.
 fn plain_left_out(width: Int, height: Int, shape: Shape, marks: [Mark]) -> List<LeftOut> {
   var allowed = all_crops(width, height, shape, marks), left_out = List<LeftOut>()
   if allowed.is_empty() { return [] }
