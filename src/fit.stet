@@ -8,25 +8,23 @@ import ./rules {
 }
 
 // Returns a crop of the largest size that qualifies anywhere in the photograph. The caller can
-// narrow the search to crops that hold a subject, or that are at most `max_width` wide.
+// narrow the search to crops that hold a box, or that are at most `max_width` wide.
 pub fn largest_fit(
   photo: Rect,
   shape: Shape,
   marks: [Mark],
-  subject: Rect? = none,
+  held: Rect? = none,
   max_width: Int = Int.max_value(),
 ) -> Rect? {
   proved require is_frame(photo), is_shape(shape)
   proved require every mark in marks { is_part_of(mark.box, photo) }
-  proved require if subject is some(box) { is_part_of(box, photo) }
+  proved require if held is some(box) { is_part_of(box, photo) }
   claim never panics
-  claim if result is some(crop) {
-    qualifies(crop, photo, shape, marks) and holds(crop, subject)
-  }
+  claim if result is some(crop) { qualifies(crop, photo, shape, marks) and holds(crop, held) }
 
   claim every other: Rect {
     if qualifies(other, photo, shape, marks)
-        and holds(other, subject)
+        and holds(other, held)
         and other.right - other.left <= max_width {
       result is some(crop) and other.right - other.left <= crop.right - crop.left
     }
@@ -36,7 +34,7 @@ pub fn largest_fit(
   for width in reverse max(shape.min_width, 1)..widest + 1 {
     invariant every other: Rect {
       if qualifies(other, photo, shape, marks)
-          and holds(other, subject)
+          and holds(other, held)
           and other.right - other.left <= max_width {
         other.right - other.left < width
       }
@@ -44,7 +42,7 @@ pub fn largest_fit(
 
     height = shape.height_for(width) else continue
     var corners = corners_within(photo, width, height)
-    if subject is some(box) {
+    if held is some(box) {
       if width < box.width() or height < box.height() { break }
       corners = corners.intersection(corners_around(box, width, height))
     }

@@ -1,5 +1,5 @@
 import ./samples {
-  Sketch, Sketches, Small, SmallShape, all_crops, essential, keeps_subjects_whole, marks_in, uncut,
+  Sketch, Sketches, Small, SmallShape, all_crops, essential, keeps_boxes_whole, marks_in, uncut,
 }
 
 test "a crop moves just far enough to take in an essential box" {
@@ -23,7 +23,7 @@ test "skipping finds what trying every position does" (
   for left in 1..10 {
     for top in 2..10 {
       crop = Rect.at(left, top, width, height)
-      if keeps_subjects_whole(crop, marks) { allowed.push(crop) }
+      if keeps_boxes_whole(crop, marks) { allowed.push(crop) }
     }
   }
 
@@ -60,7 +60,7 @@ test "the largest fit is the first of all the crops that qualify" (
   expect found == all_crops(width, height, small.shape(), marks).first()
 }
 
-test "a narrowed search finds the first of those that hold the subject and aren't too wide" (
+test "a narrowed search finds the first of those that hold the box and aren't too wide" (
   width: Small,
   height: Small,
   small: SmallShape,
@@ -69,8 +69,8 @@ test "a narrowed search finds the first of those that hold the subject and aren'
   max_width: Small,
 ) {
   marks = marks_in(width, height, sketches)
-  subject = marks_in(width, height, [sketch])[0].box
-  found = largest_fit(Rect.at(0, 0, width, height), small.shape(), marks, subject, max_width)
+  box = marks_in(width, height, [sketch])[0].box
+  found = largest_fit(Rect.at(0, 0, width, height), small.shape(), marks, box, max_width)
   all = all_crops(width, height, small.shape(), marks)
-  expect found == all.filter(crop => crop.contains(subject) and crop.width() <= max_width).first()
+  expect found == all.filter(crop => crop.contains(box) and crop.width() <= max_width).first()
 }

@@ -1,4 +1,4 @@
-// Finds out whether any crop can hold a subject, exactly to the pixel. It grows the subject into a
+// Finds out whether any crop can hold a box, exactly to the pixel. It grows the box into a
 // crop, so it needn't go through the sizes one by one, as fit.stet does to find the largest.
 
 part proofs/hold
@@ -17,24 +17,24 @@ spec fn is_in(crop: Rect, bracket: Bracket) -> Bool {
   is_within(bracket.inner, crop) and is_within(crop, bracket.outer)
 }
 
-pub fn can_hold(photo: Rect, shape: Shape, marks: [Mark], subject: Rect) -> Bool {
-  proved require is_frame(photo), is_shape(shape), is_part_of(subject, photo)
+pub fn can_hold(photo: Rect, shape: Shape, marks: [Mark], box: Rect) -> Bool {
+  proved require is_frame(photo), is_shape(shape), is_part_of(box, photo)
   proved require every mark in marks { is_part_of(mark.box, photo) }
   claim never panics
   claim terminates
   claim result == any crop: Rect {
-    qualifies(crop, photo, shape, marks) and is_within(subject, crop)
+    qualifies(crop, photo, shape, marks) and is_within(box, crop)
   }
 
-  var pending: List<Bracket> = [Bracket { inner: subject, outer: photo }]
+  var pending: List<Bracket> = [Bracket { inner: box, outer: photo }]
   while pending.pop() is some(bracket) {
     invariant every other in pending {
-      is_within(subject, other.inner) and is_within(other.outer, photo)
+      is_within(box, other.inner) and is_within(other.outer, photo)
     }
 
     // No crop that would do has been dropped.
     invariant every crop: Rect {
-      if qualifies(crop, photo, shape, marks) and is_within(subject, crop) {
+      if qualifies(crop, photo, shape, marks) and is_within(box, crop) {
         any other in pending { is_in(crop, other) }
       }
     }

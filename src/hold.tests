@@ -1,11 +1,11 @@
 import ./samples { Sketch, Sketches, Small, SmallShape, all_crops, marks_in, uncut }
 
-fn square_holds_subject(min_width: Int, marks: [Mark]) -> Bool {
+fn square_holds_box(min_width: Int, marks: [Mark]) -> Bool {
   shape = Shape { width: 1, height: 1, min_width }
   can_hold(Rect.at(0, 0, 3000, 1000), shape, marks, Rect.at(1777, 0, 10, 20))
 }
 
-test square_holds_subject {
+test square_holds_box {
   1000, [] => true
   1001, [] => false
 
@@ -18,7 +18,7 @@ test square_holds_subject {
   0, [uncut(2200, 9, 578, 9), uncut(1780, 5, 421, 9)] => false
 }
 
-test "a subject can be held just if a search of every rectangle finds a crop that does" (
+test "a box can be held just if a search of every rectangle finds a crop that does" (
   width: Small,
   height: Small,
   small: SmallShape,
@@ -26,7 +26,7 @@ test "a subject can be held just if a search of every rectangle finds a crop tha
   sketch: Sketch,
 ) {
   marks = marks_in(width, height, sketches)
-  subject = marks_in(width, height, [sketch])[0].box
-  expect can_hold(Rect.at(0, 0, width, height), small.shape(), marks, subject)
-    == all_crops(width, height, small.shape(), marks).any(crop => crop.contains(subject))
+  box = marks_in(width, height, [sketch])[0].box
+  expect can_hold(Rect.at(0, 0, width, height), small.shape(), marks, box)
+    == all_crops(width, height, small.shape(), marks).any(crop => crop.contains(box))
 }

@@ -4,8 +4,8 @@
 import ./fit { largest_fit }
 import ./rect { Rect }
 import ./rules {
-  Mark, Shape, encloses_essentials, is_frame, is_part_of, is_shape, is_subject_of, is_within,
-  qualifies, subject_of,
+  Mark, Shape, encloses_essentials, is_frame, is_part_of, is_shape, is_envelope_of, is_within,
+  qualifies, envelope_of,
 }
 
 // Says whether each of a crop's edges is the margin away from the box, or is the photograph's own.
@@ -73,15 +73,15 @@ fn margin_that_fits(photo: Rect, shape: Shape, marks: [Mark], margin: Int) -> In
   claim if can_leave(photo, shape, marks, 0) { can_leave(photo, shape, marks, result) }
   claim result == margin or not can_leave(photo, shape, marks, result + 1)
 
-  subject = subject_of(marks) else return margin
+  envelope = envelope_of(marks) else return margin
   prove every crop: Rect, less: Int {
     if qualifies(crop, photo, shape, marks) and less >= 0 {
-      is_within(subject, crop)
-        and leaves_room(crop, photo, marks, less) == clears(crop, subject, photo, less)
+      is_within(envelope, crop)
+        and leaves_room(crop, photo, marks, less) == clears(crop, envelope, photo, less)
     }
   } by {
     if qualifies(crop, photo, shape, marks) and less >= 0 {
-      one_box_stands_for_all(crop, subject, photo, marks, less)
+      one_box_stands_for_all(crop, envelope, photo, marks, less)
     }
   }
 
@@ -100,7 +100,7 @@ fn margin_that_fits(photo: Rect, shape: Shape, marks: [Mark], margin: Int) -> In
       }
     }
 
-    room = with_margin(subject, fitting + 1, photo)
+    room = with_margin(envelope, fitting + 1, photo)
     largest = largest_fit(photo, shape, marks, room, max_width) else return fitting
     max_width = largest.width()
   }
@@ -129,14 +129,14 @@ fn with_margin(box: Rect, margin: Int, photo: Rect) -> Rect {
 // A crop leaves room around each essential box just if it does around the one that encloses them.
 proof fn one_box_stands_for_all(
   crop: Rect,
-  subject: Rect,
+  envelope: Rect,
   photo: Rect,
   marks: [Mark],
   margin: Int,
 ) {
-  require is_frame(photo), is_part_of(crop, photo), is_subject_of(subject, marks), margin >= 0
+  require is_frame(photo), is_part_of(crop, photo), is_envelope_of(envelope, marks), margin >= 0
   require every mark in marks { is_part_of(mark.box, photo) }
-  claim leaves_room(crop, photo, marks, margin) == clears(crop, subject, photo, margin)
+  claim leaves_room(crop, photo, marks, margin) == clears(crop, envelope, photo, margin)
 
   // The boxes are all in what the margin leaves of the crop, so the smallest box around them is
   // too.

@@ -25,8 +25,8 @@ pub spec fn is_within(inner: Rect, outer: Rect) -> Bool {
     and inner.bottom <= outer.bottom
 }
 
-pub spec fn holds(crop: Rect, subject: Rect?) -> Bool {
-  box = subject else return true
+pub spec fn holds(crop: Rect, part: Rect?) -> Bool {
+  box = part else return true
   is_within(box, crop)
 }
 
@@ -112,9 +112,10 @@ pub proof fn no_subject_is_harmed(crop: Rect, mark: Mark, x: Int, y: Int, x2: In
   claim shows(crop, x, y) == shows(crop, x2, y2)
 }
 
-// The subject is the smallest rectangle around all the essential boxes, if there are any.
-pub spec fn is_subject_of(subject: Rect?, marks: [Mark]) -> Bool {
-  around = subject else return every mark in marks { mark.protection is not :essential }
+// A subject is one box that a shape keeps. The envelope is the smallest rectangle around all the
+// essential boxes, if there are any. Once the marks are settled, those are the subjects.
+pub spec fn is_envelope_of(envelope: Rect?, marks: [Mark]) -> Bool {
+  around = envelope else return every mark in marks { mark.protection is not :essential }
   encloses_essentials(around, marks)
     and (any mark in marks { mark.protection is :essential })
     and every other: Rect {
@@ -128,13 +129,13 @@ pub spec fn encloses_essentials(rect: Rect, marks: [Mark]) -> Bool {
   }
 }
 
-pub fn subject_of(marks: [Mark]) -> Rect? {
-  claim is_subject_of(result, marks)
+pub fn envelope_of(marks: [Mark]) -> Rect? {
+  claim is_envelope_of(result, marks)
 
-  var subject: Rect? = none
+  var envelope: Rect? = none
   for mark in marks {
-    if mark.protection is :essential { subject = mark.box.union(subject else mark.box) }
+    if mark.protection is :essential { envelope = mark.box.union(envelope else mark.box) }
   }
 
-  subject
+  envelope
 }

@@ -38,7 +38,7 @@ pub fn wanted(left: Int, top: Int, width: Int, height: Int) -> Mark {
   Mark { box: Rect.at(left, top, width, height), protection: :wanted }
 }
 
-pub fn keeps_subjects_whole(crop: Rect, marks: [Mark]) -> Bool {
+pub fn keeps_boxes_whole(crop: Rect, marks: [Mark]) -> Bool {
   marks.all(mark => {
     var kept = 0, lost = 0
     for y in mark.box.top..mark.box.bottom {
@@ -65,7 +65,7 @@ pub fn all_crops(photo_width: Int, photo_height: Int, shape: Shape, marks: [Mark
       for left in 0..=photo_width - width {
         for top in 0..=photo_height - height {
           crop = Rect.at(left, top, width, height)
-          if keeps_subjects_whole(crop, marks) { crops.push(crop) }
+          if keeps_boxes_whole(crop, marks) { crops.push(crop) }
         }
       }
     }

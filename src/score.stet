@@ -2,9 +2,9 @@
 
 import ./interest { InterestMap }
 import ./rect { Rect }
-import ./rules { Mark, is_subject_of, subject_of }
+import ./rules { Mark, is_envelope_of, envelope_of }
 
-// Each term of a score is a share of the whole photograph's, or of the subject's, times one of
+// Each term of a score is a share of the whole photograph's, or of the envelope's, times one of
 // these weights.
 
 // Interest in the middle of a crop counts extra.
@@ -19,8 +19,8 @@ const slice_weight = 16.0
 // Slicing with the top edge costs this many times more, since that's the one that takes off heads.
 const top_edge_factor = 3
 
-// An essential box belongs in the middle, and not pressed against an edge.
-const subject_weight = 0.2
+// The envelope around the subjects belongs in the middle, and not pressed against an edge.
+const envelope_weight = 0.2
 
 // The middle of a crop is measured by nested frames, which leave out this many eighths of it on
 // each side.
@@ -34,14 +34,14 @@ const slice_divisor = 128
 const crop_slice_divisor = 32
 
 // Each shape has its own scorer, since each keeps its own boxes. They share one map.
-pub type Scorer { map: Frozen<InterestMap>, total_interest: Int, slice_reach: Int, subject: Rect? }
+pub type Scorer { map: Frozen<InterestMap>, total_interest: Int, slice_reach: Int, envelope: Rect? }
 
 pub fn Scorer.new(take map: Frozen<InterestMap>, marks: [Mark]) -> Scorer {
-  claim is_subject_of(result.subject, marks)
+  claim is_envelope_of(result.envelope, marks)
 
   total_interest = map.interest.sum(map.bounds)
   slice_reach = max(map.bounds.width(), map.bounds.height()).ceil_div(slice_divisor)
-  Scorer { map, total_interest, slice_reach, subject: subject_of(marks) }
+  Scorer { map, total_interest, slice_reach, envelope: envelope_of(marks) }
 }
 
 // Returns a score in millionths, where higher is better. It may be negative.
@@ -56,14 +56,14 @@ pub fn Scorer.score(self, crop: Rect) -> Int {
   (score * 1e6).round().to_int() else panic("every share is of a whole that isn't 0")
 }
 
-// Rewards the interest and the essential boxes once for each inner frame that holds them.
+// Rewards the interest and the envelope once for each inner frame that holds them.
 fn Scorer.framing(self, crop: Rect) -> F64 {
   var total = 0.0
   for eighths in frame_margins {
     frame = crop.grown_by(-(crop.width() * eighths / 8), -(crop.height() * eighths / 8))
     total += middle_weight * share(@map.interest.sum(frame), @total_interest)
-    if @subject is some(subject) {
-      total += subject_weight * share(subject.intersection(frame).area(), subject.area())
+    if @envelope is some(envelope) {
+      total += envelope_weight * share(envelope.intersection(frame).area(), envelope.area())
     }
   }
 

@@ -98,8 +98,8 @@ fn times_sliced(crop: Rect, photo: Rect, x: Int, y: Int) -> Int {
   times
 }
 
-// A pixel is in the subject if essential boxes reach as far as it does in all four directions.
-fn is_in_subject(marks: [Mark], x: Int, y: Int) -> Bool {
+// A pixel is in the envelope if essential boxes reach as far as it does in all four directions.
+fn is_in_envelope(marks: [Mark], x: Int, y: Int) -> Bool {
   boxes = marks.filter(mark => mark.protection is :essential).map(mark => mark.box)
   boxes.any(box => box.left <= x)
     and boxes.any(box => box.right > x)
@@ -109,7 +109,7 @@ fn is_in_subject(marks: [Mark], x: Int, y: Int) -> Bool {
 
 fn plain_score(map: InterestMap, marks: [Mark], crop: Rect) -> F64 {
   photo = map.bounds
-  var worth = 0.0, all_interest = 0.0, kept_pixels = 0, subject_pixels = 0, subject_frames = 0
+  var worth = 0.0, all_interest = 0.0, kept_pixels = 0, envelope_pixels = 0, envelope_frames = 0
   for y in 0..photo.bottom {
     for x in 0..photo.right {
       pixel = Rect.at(x, y, 1, 1)
@@ -122,14 +122,19 @@ fn plain_score(map: InterestMap, marks: [Mark], crop: Rect) -> F64 {
         kept_pixels += 1
       }
 
-      if is_in_subject(marks, x, y) {
-        subject_pixels += 1
-        subject_frames += frames
+      if is_in_envelope(marks, x, y) {
+        envelope_pixels += 1
+        envelope_frames += frames
       }
     }
   }
 
-  centering = if subject_pixels == 0 { 0.0 } else { F64(subject_frames) / F64(3 * subject_pixels) }
+  centering = if envelope_pixels == 0 {
+    0.0
+  } else {
+    F64(envelope_frames) / F64(3 * envelope_pixels)
+  }
+
   worth / all_interest + 0.2 * centering - 0.6 * F64(kept_pixels) / F64(photo.right * photo.bottom)
 }
 

@@ -6,7 +6,7 @@ import ./hold { can_hold }
 import ./rect { Rect }
 import ./rules {
   Mark, Shape, encloses_essentials, has_shape, holds, is_frame, is_part_of, is_shape, is_within,
-  qualifies, subject_of,
+  qualifies, envelope_of,
 }
 
 // `too_small`: the photograph holds no crop of the shape and its least width.
@@ -42,19 +42,19 @@ pub fn why_unavailable(photo: Rect, shape: Shape, marks: [Mark]) -> Reason {
   claim is_why_unavailable(result, photo, shape, marks)
 
   if largest_fit(photo, shape, []) is none { return :too_small }
-  why_not_held(photo, shape, subject_of(marks))
+  why_not_held(photo, shape, envelope_of(marks))
 }
 
-// Explains a subject that no qualifying crop holds.
-fn why_not_held(photo: Rect, shape: Shape, subject: Rect?) -> Reason {
+// Explains an envelope that no qualifying crop holds.
+fn why_not_held(photo: Rect, shape: Shape, envelope: Rect?) -> Reason {
   proved require is_frame(photo), is_shape(shape)
-  proved require if subject is some(box) { is_part_of(box, photo) }
+  proved require if envelope is some(box) { is_part_of(box, photo) }
   claim result is :no_room | :would_cut
   claim (result is :would_cut) == any crop: Rect {
-    is_part_of(crop, photo) and has_shape(crop, shape) and holds(crop, subject)
+    is_part_of(crop, photo) and has_shape(crop, shape) and holds(crop, envelope)
   }
 
-  if largest_fit(photo, shape, [], subject) is none { :no_room } else { :would_cut }
+  if largest_fit(photo, shape, [], envelope) is none { :no_room } else { :would_cut }
 }
 
 pub spec fn is_listed(left_out: [LeftOut], at: Int) -> Bool {
@@ -121,17 +121,17 @@ pub fn list_left_out(photo: Rect, shape: Shape, marks: [Mark]) -> List<LeftOut> 
     return []
   }
 
-  // The subject is the box around all that's kept so far.
-  var subject = subject_of(marks), left_out = List<LeftOut>()
+  // The envelope grows to take in each box that's kept.
+  var envelope = envelope_of(marks), left_out = List<LeftOut>()
   for at, mark in marks {
-    invariant if subject is some(box) { is_part_of(box, photo) }
+    invariant if envelope is some(box) { is_part_of(box, photo) }
     invariant every crop: Rect {
-      holds(crop, subject)
+      holds(crop, envelope)
         == (encloses_essentials(crop, marks) and holds_kept(crop, marks, left_out, at))
     }
 
     invariant any crop: Rect {
-      qualifies(crop, photo, shape, marks) and holds(crop, subject)
+      qualifies(crop, photo, shape, marks) and holds(crop, envelope)
     }
 
     // A box that had to go stays that way, since only the boxes before it decided that.
@@ -139,9 +139,9 @@ pub fn list_left_out(photo: Rect, shape: Shape, marks: [Mark]) -> List<LeftOut> 
 
     if mark.protection is not :wanted { continue }
 
-    grown = mark.box.union(subject else mark.box)
+    grown = mark.box.union(envelope else mark.box)
     if can_hold(photo, shape, marks, grown) {
-      subject = grown
+      envelope = grown
     } else {
       lost = LeftOut { at, reason: why_not_held(photo, shape, grown) }
       prove every crop: Rect {
