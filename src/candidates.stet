@@ -2,7 +2,7 @@
 
 part proofs/candidates
 
-import ./exact { is_exact, is_first_exact, widen_to_exact }
+import ./exact { Dimensions, has_proportions, is_exact, is_first_exact, widen_to_exact }
 import ./fit { corners_within, first_fit, largest_fit }
 import ./rect { Rect }
 import ./rules { Mark, Shape, is_frame, is_part_of, is_shape, is_within, qualifies, respects_all }
@@ -38,24 +38,27 @@ pub fn list_candidates(photo: Rect, shape: Shape, marks: [Mark]) -> List<Rect> {
   }
 
   largest = largest_fit(photo, shape, marks) else return []
-  widths = widths_to_try(shape, largest.width())
+  sizes = sizes_to_try(shape, largest.width())
   var candidates: List<Rect> = [largest]
-  for at, width in widths {
+  for at, size in sizes {
     invariant every other: Rect {
-      if qualifies(other, photo, shape, marks) and widths[..at].has(width_of(other)) {
+      if qualifies(other, photo, shape, marks) and has_width(sizes[..at], width_of(other)) {
         has_near(candidates, other, photo)
       }
     }
 
-    height = shape.height_for(width) else panic("each width is a multiple of the shape's least")
-    prove height * shape.width <= (largest.bottom - largest.top) * shape.width
-    candidates.append(slide_window(photo, width, height, marks))
+    prove size.height * shape.width <= (largest.bottom - largest.top) * shape.width
+    candidates.append(slide_window(photo, size.width, size.height, marks))
   }
 
   candidates
 }
 
 spec fn width_of(rect: Rect) -> Int { rect.right - rect.left }
+
+spec fn has_width(sizes: [Dimensions], width: Int) -> Bool {
+  any size in sizes { size.width == width }
+}
 
 // The sizes go down by sixteenths of the largest, to half of it. Each is then widened as little as
 // the shape needs.
@@ -131,25 +134,25 @@ spec fn has_near(windows: [Rect], other: Rect, photo: Rect) -> Bool {
   any window in windows { is_near(window, other, photo) }
 }
 
-fn widths_to_try(shape: Shape, largest: Int) -> List<Int> {
+fn sizes_to_try(shape: Shape, largest: Int) -> List<Dimensions> {
   proved require is_shape(shape), 0 < largest < 1 << 31
   proved require largest >= shape.min_width, is_exact(largest, shape)
   claim never panics
-  claim every width in result {
-    is_exact(width, shape) and shape.min_width <= width <= largest <= 2 * width
+  claim every size in result {
+    has_proportions(size, shape) and shape.min_width <= size.width <= largest <= 2 * size.width
   }
 
   claim every width: Int {
-    if is_width_to_try(width, shape, largest) { result.has(width) }
+    if is_width_to_try(width, shape, largest) { has_width(result, width) }
   }
 
-  var widths = List<Int>()
+  var sizes = List<Dimensions>()
   for step in 0..size_steps + 1 {
     wanted = largest - largest * step / (2 * size_steps)
-    widths.push_unique(widen_to_exact(max(wanted, shape.min_width), shape))
+    sizes.push_unique(widen_to_exact(max(wanted, shape.min_width), shape))
   }
 
-  widths
+  sizes
 }
 
 type Span { start: Int, end: Int }

@@ -1,7 +1,7 @@
 import ./samples { Sketches, Small, SmallShape, all_crops, marks_in, uncut }
 
 fn widths(width: Int, height: Int, min_width: Int, largest: Int) -> List<Int> {
-  widths_to_try(Shape { width, height, min_width }, largest)
+  sizes_to_try(Shape { width, height, min_width }, largest).map(size => size.width)
 }
 
 test widths {

@@ -1,6 +1,7 @@
 // Finds crops that the editor's marks allow, without looking at the picture. These searches are
 // exact to the pixel: if they find nothing, there's nothing to find.
 
+import ./exact { exact_height }
 import ./rect { Rect }
 import ./rules {
   Mark, Shape, has_pixels, holds, is_frame, is_in_range, is_part_of, is_shape, qualifies, respects,
@@ -40,7 +41,7 @@ pub fn largest_fit(
       }
     }
 
-    height = shape.height_for(width) else continue
+    height = exact_height(width, shape) else continue
     var corners = corners_within(photo, width, height)
     if held is some(box) {
       if width < box.width() or height < box.height() { break }

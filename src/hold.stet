@@ -3,7 +3,7 @@
 
 part proofs/hold
 
-import ./exact { is_exact, widen_to_exact }
+import ./exact { Dimensions, is_exact, widen_to_exact }
 import ./rect { Rect }
 import ./rules {
   Mark, Shape, has_pixels, has_shape, is_frame, is_part_of, is_shape, is_within, qualifies,
@@ -41,7 +41,7 @@ pub fn can_hold(photo: Rect, shape: Shape, marks: [Mark], box: Rect) -> Bool {
 
     decreases pending.sum(other => most_steps(room_to_grow(other, photo)))
 
-    (width, height) = bracket.least_size(shape) else continue
+    Dimensions { width, height } = bracket.least_size(shape) else continue
     inner = take_in_cut_boxes(bracket.inner, marks)
     if inner != bracket.inner {
       proof takes_fewer_steps(Bracket { ..bracket, inner }, bracket, photo)
@@ -60,12 +60,12 @@ pub fn can_hold(photo: Rect, shape: Shape, marks: [Mark], box: Rect) -> Bool {
   false
 }
 
-// Returns the width and height of the bracket's smallest crops of this shape, if it has any.
-fn Bracket.least_size(self, shape: Shape) -> (Int, Int)? {
+// Returns the size of the bracket's smallest crops of this shape, if it has any.
+fn Bracket.least_size(self, shape: Shape) -> Dimensions? {
   proved require is_shape(shape), has_pixels(@inner)
   proved require @outer.left >= 0, @outer.top >= 0, @outer.right < 1 << 31, @outer.bottom < 1 << 31
   claim never panics
-  claim if result is some((width, height)) {
+  claim if result is some(Dimensions { width, height }) {
     is_within(@inner, @outer)
       and @inner.right - @inner.left <= width < 1 << 31
       and @inner.bottom - @inner.top <= height < 1 << 31
@@ -74,7 +74,7 @@ fn Bracket.least_size(self, shape: Shape) -> (Int, Int)? {
 
   claim every crop: Rect {
     if is_in(crop, self) and has_shape(crop, shape) {
-      result is some((width, height))
+      result is some(Dimensions { width, height })
         and width <= crop.right - crop.left
         and height <= crop.bottom - crop.top
     }
@@ -91,11 +91,9 @@ fn Bracket.least_size(self, shape: Shape) -> (Int, Int)? {
 
   if least > @outer.width() { return none }
 
-  width = widen_to_exact(least, shape)
-  if width > @outer.width() { return none }
-  height = shape.height_for(width) else panic("the width is exact")
-  if height > @outer.height() { return none }
-  (width, height)
+  size = widen_to_exact(least, shape)
+  if size.width > @outer.width() or size.height > @outer.height() { return none }
+  size
 }
 
 // A crop that holds part of a box has to hold all of it. In a crowd, that soon takes in more than

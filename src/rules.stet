@@ -77,18 +77,6 @@ pub spec fn qualifies(crop: Rect, photo: Rect, shape: Shape, marks: [Mark]) -> B
     and respects_all(crop, marks)
 }
 
-// Returns the height that gives a crop of this width exactly these proportions, if a whole number
-// of pixels does.
-pub fn Shape.height_for(self, width: Int) -> Int? {
-  proved require @width > 0, @height > 0, width > 0
-  claim if result is some(height) { height > 0 and width * @height == height * @width }
-  claim every height: Int {
-    if width * @height == height * @width { result == height }
-  }
-
-  if width * @height % @width == 0 { width * @height / @width } else { none }
-}
-
 pub fn Mark.forbids(self, crop: Rect) -> Bool {
   claim if has_pixels(crop) and has_pixels(@box) { result == not respects(crop, self) }
 
