@@ -1,13 +1,32 @@
-// Finds out whether any crop can hold a box, exactly to the pixel. It grows the box into a
-// crop, so it needn't go through the sizes one by one, as fit.stet does to find the largest.
+// Says whether there's a crop, exactly to the pixel, for callers that don't need the crop itself.
+//
+// There are two searches. `can_hold`, here, grows a box until it's a crop, so it's quick even in a
+// crowd. But it needs a box to start from, and the crop that it reaches may be of any size.
+// `largest_fit`, in fit.stet, needs no box and finds the largest crop, but it has to rule out each
+// larger size in turn, which is too slow to do for every wanted box.
 
 part proofs/hold
 
 import ./exact { Dimensions, is_exact, widen_to_exact }
+import ./fit { largest_fit }
 import ./rect { Rect }
 import ./rules {
   Mark, Shape, has_pixels, has_shape, is_frame, is_part_of, is_shape, is_within, qualifies,
   respects_all,
+}
+
+// Says whether any crop qualifies.
+pub fn is_available(photo: Rect, shape: Shape, marks: [Mark]) -> Bool {
+  proved require is_frame(photo), is_shape(shape)
+  proved require every mark in marks { is_part_of(mark.box, photo) }
+  claim never panics
+  claim result == any crop: Rect { qualifies(crop, photo, shape, marks) }
+
+  // Growing a box can show that there's a crop, and the first wanted one usually does. Only trying
+  // every size can show that there's none, since a crop needn't hold any wanted box.
+  first = marks.first_where(mark => mark.protection is :wanted)
+  if first is some(mark) and can_hold(photo, shape, marks, mark.box) { return true }
+  largest_fit(photo, shape, marks) is not none
 }
 
 // Stands for all the crops that hold `inner` and lie within `outer`.
@@ -17,6 +36,7 @@ spec fn is_in(crop: Rect, bracket: Bracket) -> Bool {
   is_within(bracket.inner, crop) and is_within(crop, bracket.outer)
 }
 
+// Says whether any crop that qualifies holds the box.
 pub fn can_hold(photo: Rect, shape: Shape, marks: [Mark], box: Rect) -> Bool {
   proved require is_frame(photo), is_shape(shape), is_part_of(box, photo)
   proved require every mark in marks { is_part_of(mark.box, photo) }

@@ -30,3 +30,14 @@ test "a box can be held just if a search of every rectangle finds a crop that do
   expect can_hold(Rect.at(0, 0, width, height), small.shape(), marks, box)
     == all_crops(width, height, small.shape(), marks).any(crop => crop.contains(box))
 }
+
+test "a shape is available just if a search of every rectangle finds a crop" (
+  width: Small,
+  height: Small,
+  small: SmallShape,
+  sketches: Sketches,
+) {
+  marks = marks_in(width, height, sketches)
+  expect is_available(Rect.at(0, 0, width, height), small.shape(), marks)
+    != all_crops(width, height, small.shape(), marks).is_empty()
+}

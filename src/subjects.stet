@@ -1,8 +1,7 @@
 // Settles which of the editor's subjects a shape keeps, and says why it loses any. None of this
 // looks at the picture.
 
-import ./fit { largest_fit }
-import ./hold { can_hold }
+import ./hold { can_hold, is_available }
 import ./rect { Rect }
 import ./rules {
   Mark, Shape, encloses_essentials, has_shape, holds, is_frame, is_part_of, is_shape, is_within,
@@ -41,20 +40,20 @@ pub fn why_unavailable(photo: Rect, shape: Shape, marks: [Mark]) -> Reason {
   claim never panics
   claim is_why_unavailable(result, photo, shape, marks)
 
-  if largest_fit(photo, shape, []) is none { return :too_small }
-  why_not_held(photo, shape, envelope_of(marks))
+  if not is_available(photo, shape, []) { return :too_small }
+  envelope = envelope_of(marks) else return :would_cut
+  why_not_held(photo, shape, envelope)
 }
 
 // Explains an envelope that no qualifying crop holds.
-fn why_not_held(photo: Rect, shape: Shape, envelope: Rect?) -> Reason {
-  proved require is_frame(photo), is_shape(shape)
-  proved require if envelope is some(box) { is_part_of(box, photo) }
+fn why_not_held(photo: Rect, shape: Shape, envelope: Rect) -> Reason {
+  proved require is_frame(photo), is_shape(shape), is_part_of(envelope, photo)
   claim result is :no_room | :would_cut
   claim (result is :would_cut) == any crop: Rect {
-    is_part_of(crop, photo) and has_shape(crop, shape) and holds(crop, envelope)
+    is_part_of(crop, photo) and has_shape(crop, shape) and is_within(envelope, crop)
   }
 
-  if largest_fit(photo, shape, [], envelope) is none { :no_room } else { :would_cut }
+  if can_hold(photo, shape, [], envelope) { :would_cut } else { :no_room }
 }
 
 pub spec fn is_listed(left_out: [LeftOut], at: Int) -> Bool {
@@ -115,11 +114,8 @@ pub fn list_left_out(photo: Rect, shape: Shape, marks: [Mark]) -> List<LeftOut> 
     }
   }
 
-  // Holding the first box is the quicker way to show that the shape is available.
-  first = marks.first_where(mark => mark.protection is :wanted) else return []
-  if not can_hold(photo, shape, marks, first.box) and largest_fit(photo, shape, marks) is none {
-    return []
-  }
+  has_wanted = marks.any(mark => mark.protection is :wanted)
+  if not has_wanted or not is_available(photo, shape, marks) { return [] }
 
   // The envelope grows to take in each box that's kept.
   var envelope = envelope_of(marks), left_out = List<LeftOut>()
