@@ -1,54 +1,34 @@
 // Finds crops that the editor's marks allow, without looking at the picture. These searches are
-// exact to the pixel: if they find nothing, there's nothing to find.
+// exact to the pixel: if they find nothing, there's nothing to find. To ask only whether there's a
+// crop, use hold.stet, which says why it has a search of its own.
 
 import ./exact { exact_height }
 import ./rect { Rect }
 import ./rules {
-  Mark, Shape, has_pixels, holds, is_frame, is_in_range, is_part_of, is_shape, qualifies, respects,
+  Mark, Shape, has_pixels, is_frame, is_in_range, is_part_of, is_shape, qualifies, respects,
   respects_all,
 }
 
-// Returns a crop of the largest size that qualifies anywhere in the photograph. The caller can
-// narrow the search to crops that hold a box, or that are at most `max_width` wide.
-pub fn largest_fit(
-  photo: Rect,
-  shape: Shape,
-  marks: [Mark],
-  held: Rect? = none,
-  max_width: Int = Int.max_value(),
-) -> Rect? {
+// Returns a crop of the largest size that qualifies anywhere in the photograph.
+pub fn largest_fit(photo: Rect, shape: Shape, marks: [Mark]) -> Rect? {
   proved require is_frame(photo), is_shape(shape)
   proved require every mark in marks { is_part_of(mark.box, photo) }
-  proved require if held is some(box) { is_part_of(box, photo) }
   claim never panics
-  claim if result is some(crop) { qualifies(crop, photo, shape, marks) and holds(crop, held) }
-
+  claim if result is some(crop) { qualifies(crop, photo, shape, marks) }
   claim every other: Rect {
-    if qualifies(other, photo, shape, marks)
-        and holds(other, held)
-        and other.right - other.left <= max_width {
+    if qualifies(other, photo, shape, marks) {
       result is some(crop) and other.right - other.left <= crop.right - crop.left
     }
   }
 
-  widest = min(min(photo.width(), max_width), photo.height() * shape.width / shape.height)
+  widest = min(photo.width(), photo.height() * shape.width / shape.height)
   for width in reverse max(shape.min_width, 1)..widest + 1 {
     invariant every other: Rect {
-      if qualifies(other, photo, shape, marks)
-          and holds(other, held)
-          and other.right - other.left <= max_width {
-        other.right - other.left < width
-      }
+      if qualifies(other, photo, shape, marks) { other.right - other.left < width }
     }
 
     height = exact_height(width, shape) else continue
-    var corners = corners_within(photo, width, height)
-    if held is some(box) {
-      if width < box.width() or height < box.height() { break }
-      corners = corners.intersection(corners_around(box, width, height))
-    }
-
-    found = first_fit(marks, width, height, corners)
+    found = first_fit(marks, width, height, corners_within(photo, width, height))
     if found is not none { return found }
   }
 
@@ -59,16 +39,6 @@ pub fn largest_fit(
 // photograph.
 pub fn corners_within(photo: Rect, width: Int, height: Int) -> Rect {
   Rect { ..photo, right: photo.right - width + 1, bottom: photo.bottom - height + 1 }
-}
-
-// Returns where it can be if the crop is to hold the box.
-fn corners_around(box: Rect, width: Int, height: Int) -> Rect {
-  Rect {
-    left: box.right - width,
-    top: box.bottom - height,
-    right: box.left + 1,
-    bottom: box.top + 1,
-  }
 }
 
 // Says whether a crop has this size, and has its top left pixel in `corners`.

@@ -1,5 +1,5 @@
 import ./samples {
-  Sketch, Sketches, Small, SmallShape, all_crops, essential, keeps_boxes_whole, marks_in, uncut,
+  Sketches, Small, SmallShape, all_crops, essential, keeps_boxes_whole, marks_in, uncut,
 }
 
 test "a crop moves just far enough to take in an essential box" {
@@ -58,19 +58,4 @@ test "the largest fit is the first of all the crops that qualify" (
   marks = marks_in(width, height, sketches)
   found = largest_fit(Rect.at(0, 0, width, height), small.shape(), marks)
   expect found == all_crops(width, height, small.shape(), marks).first()
-}
-
-test "a narrowed search finds the first of those that hold the box and aren't too wide" (
-  width: Small,
-  height: Small,
-  small: SmallShape,
-  sketches: Sketches,
-  sketch: Sketch,
-  max_width: Small,
-) {
-  marks = marks_in(width, height, sketches)
-  box = marks_in(width, height, [sketch])[0].box
-  found = largest_fit(Rect.at(0, 0, width, height), small.shape(), marks, box, max_width)
-  all = all_crops(width, height, small.shape(), marks)
-  expect found == all.filter(crop => crop.contains(box) and crop.width() <= max_width).first()
 }

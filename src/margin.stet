@@ -1,7 +1,7 @@
 // Leaves room between a shape's subjects and the edges of its crops. The marks here are settled, so
 // the subjects are the essential boxes.
 
-import ./fit { largest_fit }
+import ./hold { can_hold }
 import ./rect { Rect }
 import ./rules {
   Mark, Shape, encloses_essentials, is_frame, is_part_of, is_shape, is_envelope_of, is_within,
@@ -85,27 +85,27 @@ fn margin_that_fits(photo: Rect, shape: Shape, marks: [Mark], margin: Int) -> In
     }
   }
 
-  // A margin as long as the photograph reaches all of its edges, so a longer one asks no more.
-  longest = min(margin, max(photo.width(), photo.height()))
-
-  // More room never allows a larger crop, so each search starts at the last one's width. That rules
-  // out each width only once, where a binary search would go through them again for each guess.
-  var max_width = photo.width()
-  for fitting in 0..longest {
-    // Some crop leaves this much, unless the shape is unavailable.
-    invariant if can_leave(photo, shape, marks, 0) { can_leave(photo, shape, marks, fitting) }
-    invariant every crop: Rect {
-      if qualifies(crop, photo, shape, marks) and leaves_room(crop, photo, marks, fitting) {
-        crop.right - crop.left <= max_width
-      }
-    }
-
-    room = with_margin(envelope, fitting + 1, photo)
-    largest = largest_fit(photo, shape, marks, room, max_width) else return fitting
-    max_width = largest.width()
+  if margin == 0 or can_hold(photo, shape, marks, with_margin(envelope, margin, photo)) {
+    return margin
   }
 
-  margin
+  // A crop that leaves a margin leaves any smaller one too, so this is a binary search.
+  var fitting = 0, too_much = margin
+  while too_much - fitting > 1 {
+    invariant 0 <= fitting < too_much <= margin
+    invariant if can_leave(photo, shape, marks, 0) { can_leave(photo, shape, marks, fitting) }
+    invariant not can_leave(photo, shape, marks, too_much)
+    decreases too_much - fitting
+
+    guess = fitting + (too_much - fitting) / 2
+    if can_hold(photo, shape, marks, with_margin(envelope, guess, photo)) {
+      fitting = guess
+    } else {
+      too_much = guess
+    }
+  }
+
+  fitting
 }
 
 // Moves each of the box's edges out by the margin, or to the photograph's edge if that's nearer.
