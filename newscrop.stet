@@ -3,9 +3,10 @@
 import ./src/candidates { list_candidates }
 import ./src/interest { InterestMap }
 import ./src/margin { is_roomiest, make_room }
-import ./src/photo { Photo, max_side }
+import ./src/photo { Photo }
 import ./src/ranking { Crop, best_distinct, is_accounted_for, is_ranked }
 import ./src/rect { Rect }
+import ./src/request { Problem, check_request, frame_of, is_true_of, is_well_formed }
 import ./src/rules { Mark, Shape, are_apart, is_frame, is_part_of, is_shape, is_within, qualifies }
 import ./src/score { Scorer }
 import ./src/subjects {
@@ -20,9 +21,6 @@ pub data Selection { crops: List<Crop>, left_out: List<LeftOut> }
 // The answer for one shape.
 pub type Choice = available(Selection) | unavailable(Reason)
 
-// Why a call was refused. A number is a position in the caller's list, from 0.
-pub type Problem = bad_photo | bad_shape(Size) | bad_mark(Size) | bad_count | bad_margin
-
 // Returns a choice for each shape, in order, with up to `count` crops. They leave `margin` pixels
 // around the boxes that the shape keeps, or as much of that as any crop could.
 export fn choose_crops(
@@ -32,7 +30,7 @@ export fn choose_crops(
   count: Int,
   margin: Int = 0,
 ) -> List<Choice> fails Problem {
-  spec whole = Rect { left: 0, top: 0, right: image.width, bottom: image.height }
+  spec whole = frame_of(image)
 
   claim terminates
   claim succeeds == is_well_formed(image, shapes, marks, count, margin)
@@ -209,65 +207,4 @@ fn choose_for_shape(
 
   scored = candidates.map(area => Crop { area, score: scorer.score(area) })
   :available(Selection { crops: best_distinct(scored, whole, count), left_out })
-}
-
-spec fn is_photo(image: Photo) -> Bool {
-  0 < image.width < 1 << 31
-    and 0 < image.height < 1 << 31
-    and image.stride >= 4 * image.width
-    and image.pixels.size >= (image.height - 1) * image.stride + 4 * image.width
-}
-
-spec fn is_well_formed(
-  image: Photo,
-  shapes: [Shape],
-  marks: [Mark],
-  count: Int,
-  margin: Int,
-) -> Bool {
-  whole = Rect { left: 0, top: 0, right: image.width, bottom: image.height }
-  is_photo(image)
-    and (every shape in shapes { is_shape(shape) })
-    and (every mark in marks { is_part_of(mark.box, whole) })
-    and count > 0
-    and margin >= 0
-}
-
-// A refusal names a part that really is malformed. The Go package indexes its lists by `at`.
-spec fn is_true_of(
-  problem: Problem,
-  image: Photo,
-  shapes: [Shape],
-  marks: [Mark],
-  count: Int,
-  margin: Int,
-) -> Bool {
-  whole = Rect { left: 0, top: 0, right: image.width, bottom: image.height }
-  match problem {
-    :bad_photo => not is_photo(image)
-    :bad_shape(at) => at < shapes.size and not is_shape(shapes[at])
-    :bad_mark(at) => at < marks.size and not is_part_of(marks[at].box, whole)
-    :bad_count => count < 1
-    :bad_margin => margin < 0
-  }
-}
-
-fn check_request(image: Photo, shapes: [Shape], marks: [Mark], count: Int, margin: Int)
-    fails Problem {
-  claim never panics
-  claim succeeds == is_well_formed(image, shapes, marks, count, margin)
-  claim if fails problem { is_true_of(problem, image, shapes, marks, count, margin) }
-
-  if not image.is_valid() { fail :bad_photo }
-  for at, shape in shapes {
-    has_ratio = 1 <= shape.width <= max_side and 1 <= shape.height <= max_side
-    if not has_ratio or shape.min_width < 0 { fail :bad_shape(at) }
-  }
-
-  for at, mark in marks {
-    if mark.box.is_empty() or not image.bounds().contains(mark.box) { fail :bad_mark(at) }
-  }
-
-  if count < 1 { fail :bad_count }
-  if margin < 0 { fail :bad_margin }
 }

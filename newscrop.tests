@@ -1,5 +1,6 @@
 import random
 import ./src/canvas { Canvas, red, scribbled }
+import ./src/photo { max_side }
 import ./src/samples {
   Sketches, Small, SmallMargin, SmallShape, Term, all_crops, essential, marks_in, roomiest_crops,
   uncut, wanted,
