@@ -1,10 +1,12 @@
 import random
 import ./src/canvas { Canvas, red, scribbled }
 import ./src/photo { max_side }
+import ./src/ranking { Crop }
 import ./src/samples {
   Sketches, Small, SmallMargin, SmallShape, Term, all_crops, essential, marks_in, roomiest_crops,
   uncut, wanted,
 }
+import ./src/subjects { Reason, settle }
 
 const banner = Shape { width: 3, height: 1 }
 const square = Shape { width: 1, height: 1 }
