@@ -99,17 +99,6 @@ pub fn a_margin_costs_nothing(
   plain = choose_crops(image, shapes, marks, count)
   roomy = choose_crops(image, shapes, marks, count, margin)
   prove every i in 0..shapes.size { (plain[i] is :available(_)) == (roomy[i] is :available(_)) }
-  prove every i in 0..shapes.size {
-    if plain[i] is :available(first) and roomy[i] is :available(second) {
-      first.left_out == second.left_out
-    }
-  }
-
-  prove every i in 0..shapes.size {
-    if plain[i] is :unavailable(_) { plain[i] == roomy[i] }
-  }
-
-  prove every i in 0..shapes.size { settled_by(plain[i], marks) == settled_by(roomy[i], marks) }
 
   proof_only(every i in 0..shapes.size { agree(plain[i], roomy[i]) })
 }

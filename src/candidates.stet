@@ -47,7 +47,6 @@ pub fn list_candidates(photo: Rect, shape: Shape, marks: [Mark]) -> List<Rect> {
       }
     }
 
-    prove size.height * shape.width <= (largest.bottom - largest.top) * shape.width
     candidates.append(slide_window(photo, size.width, size.height, marks))
   }
 

@@ -93,6 +93,8 @@ fn margin_that_fits(photo: Rect, shape: Shape, marks: [Mark], margin: Int) -> In
   var fitting = 0, too_much = margin
   while too_much - fitting > 1 {
     invariant 0 <= fitting < too_much <= margin
+
+    // Some crop leaves `fitting`, unless the shape is unavailable, and none leaves `too_much`.
     invariant if can_leave(photo, shape, marks, 0) { can_leave(photo, shape, marks, fitting) }
     invariant not can_leave(photo, shape, marks, too_much)
     decreases too_much - fitting
