@@ -37,8 +37,6 @@
 - Boxes that contradict each other make shapes unavailable, and aren't an error.
 - There's no limit on the number of boxes, the count or the margin. People mark the boxes, a few
   hundred at most.
-- Alpha is ignored, so what's transparent in a Go image counts as black. EXIF rotation is the
-  caller's job, and cropdesk doesn't do it: its boxes and crops are of the pixels as they're stored.
 
 ### Crops
 - Only whole multiples of a shape in lowest terms are exact. So 16:9 from a photograph 1,000 pixels

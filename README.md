@@ -1,37 +1,105 @@
 # newscrop
 
-A library that a Go service calls to choose crops for news photos. You pass it pixels, the shapes
-that you want, and the boxes that an editor has marked as essential, wanted or not to be cut. For
-each shape it returns the best distinct crops and the wanted boxes that they leave out, or says why
-the shape is unavailable.
+newscrop chooses crops for news photos. A photo desk needs each picture as a banner, a square and a
+tall strip, and none of them should cut through a face that an editor has marked. Your Go service
+passes the library the pixels, the shapes that it wants and the editor's boxes. For each shape, the
+library returns the best distinct crops, or says why there are none. It's written in Stet, and its
+rules about shapes and boxes are [proved](#whats-proved).
 
 ## Build it and try it
-You need Stet, Go 1.22 or later, and a C compiler for cgo.
-
+You need Stet, Go 1.22 or later, and a C compiler for cgo. Run the commands on this page from the
+top of the project, in one shell. The first takes a minute or two, as it checks the proofs.
 ```sh
 stet release newscrop.stet --lib c -o go/lib
-cd go
-go build -o ../tmp/cropdesk ./cmd/cropdesk
-../tmp/cropdesk -count 1 -essential 112,10,24,30 -uncut 14,15,26,26 -out ../tmp/crops \
-  "$(go env GOROOT)/src/image/testdata/video-001.png"
+go build -C go -o ../tmp/cropdesk ./cmd/cropdesk
+photo="$(go env GOROOT)/src/image/testdata/video-001.png"
+tmp/cropdesk -count 1 -essential 112,10,24,30 -uncut 14,15,26,26 -out tmp/crops "$photo"
 ```
-cropdesk is a small caller that takes any JPEG or PNG. Here it gets a picture of two speakers that
-comes with Go, and a box for each face. It prints each crop as X,Y,W,H, and saves it in tmp/crops:
+cropdesk is a small command that calls the library on any JPEG or PNG, and `tmp/cropdesk -h` lists
+its options. Here it gets a picture of two speakers that comes with Go, and a box for each face.
+Boxes and crops are written as X,Y,W,H. It prints each shape's best crop, and saves it in tmp/crops:
 ```text
 3:1 #1 0,10,150,50 score 112126
 1:1 #1 47,0,103,103 score 424190
 1:3 #1 108,1,34,102 score 218557
 ```
+A higher score is better, but scores only compare the crops of one shape.
 
-## Keep the subjects that fit
-A wanted box means "keep this if you can, and never cut it", so one marking serves every shape. List
-them most important first. Each shape goes down the list, and keeps a box if any crop can hold it
-with those kept before it, however small that crop is. Set a least width to prevent tiny ones.
-```sh
-../tmp/cropdesk -count 1 -wanted 112,10,24,30 -wanted 14,15,26,26 \
-  "$(go env GOROOT)/src/image/testdata/video-001.png"
+## Call it from Go
+Save this program as tmp/demo/main.go. It asks for a banner, a square and a strip that's at least
+40 pixels wide, and for both faces wherever they fit.
+```go
+package main
+
+import (
+	"fmt"
+	"image"
+	"image/png"
+	"log"
+	"os"
+
+	"newscrop"
+)
+
+func main() {
+	photo, err := png.Decode(os.Stdin)
+	if err != nil {
+		log.Fatal(err)
+	}
+	choices, err := newscrop.Choose(photo, newscrop.Request{
+		Shapes: []newscrop.Shape{{Width: 3, Height: 1}, {Width: 1, Height: 1}, {Width: 1, Height: 3, MinWidth: 40}},
+		Wanted: []image.Rectangle{image.Rect(112, 10, 136, 40), image.Rect(14, 15, 40, 41)},
+		Count:  3,
+	})
+	if err != nil {
+		log.Fatal(err)
+	}
+	for _, choice := range choices {
+		name := fmt.Sprintf("%d:%d", choice.Shape.Width, choice.Shape.Height)
+		if !choice.Available() {
+			fmt.Println(name, "is unavailable:", choice.Reason)
+			continue
+		}
+		fmt.Println(name, "is best at", choice.Crops[0].Area)
+		for _, lost := range choice.LeftOut {
+			fmt.Printf("%s leaves out Wanted[%d]: %v\n", name, lost.Index, lost.Reason)
+		}
+	}
+}
 ```
-The banner holds both speakers, and the other shapes keep the first:
+Its go.mod has to require `newscrop v0.0.0`, and replace that with the path of the go/ folder.
+```sh
+go mod init -C tmp/demo demo
+go mod edit -C tmp/demo -require newscrop@v0.0.0 -replace newscrop=../../go
+go run -C tmp/demo . < "$photo"
+```
+```text
+3:1 is best at (0,10)-(150,60)
+1:1 is best at (47,0)-(150,103)
+1:1 leaves out Wanted[1]: no room
+1:3 is unavailable: too small
+```
+An unavailable shape isn't an error. `Choose` returns an error for a malformed request, such as one
+with a box that sticks out of the photograph, and NOTES.md lists what's refused. If you vendor your
+dependencies, run `go mod vendor` after each build of the library, so that it copies go/lib.
+
+## Mark the boxes
+The library doesn't recognize faces, so a bold sign can outscore one that isn't marked. Without its
+boxes, the example's best banner shows the lectern, and neither speaker's head. There are three
+kinds of box:
+- An *essential* box is wholly in every crop.
+- An *uncut* box is wholly in a crop or wholly out of it.
+- A *wanted* box is never cut either, and each shape keeps it if it can. So one marking serves every
+  shape.
+
+List the wanted boxes most important first. Each shape goes down the whole list, and keeps a box if
+any crop can hold it with those kept before it, so one box outranks any number of later ones. That
+crop may be only a few pixels wide, unless you set a least width, which outranks every box.
+```sh
+tmp/cropdesk -count 1 -wanted 112,10,24,30 -wanted 14,15,26,26 "$photo"
+```
+The banner holds both speakers, and the other shapes keep the first. cropdesk counts the wanted
+boxes from 1, where Go counts them from 0.
 ```text
 3:1 #1 0,10,150,50 score 150415
 1:1 #1 47,0,103,103 score 424190
@@ -39,8 +107,8 @@ The banner holds both speakers, and the other shapes keep the first:
 1:3 #1 108,1,34,102 score 218557
 1:3 leaves out wanted 2: no room
 ```
-An unavailable shape prints as `1:3 unavailable: no room`, and lists no boxes. Scores only compare
-crops of one shape.
+An unavailable shape prints as `1:3 unavailable: no room`, and lists no boxes. A box or a shape gets
+the first of these reasons that's true.
 
 | Reason | A box is left out because | A shape is unavailable because |
 |-|-|-|
@@ -49,12 +117,12 @@ crops of one shape.
 | would cut (`WouldCut`) | some do, but each cuts an uncut or wanted box | some do, but each cuts an uncut or wanted box |
 
 ## Leave room around the subjects
-The banner above touches the top of the first speaker's box. A margin keeps every crop's edges that
-many pixels from the subjects, which are the essential boxes and the wanted ones that its shape
-keeps. Where the photograph's own edge is nearer, the crop goes right to it. Other boxes get none.
+A shape's *subjects* are the essential boxes and the wanted ones that it keeps. The banner above
+touches the top of the first speaker's box. A margin keeps every crop's edges that many pixels from
+each subject, and where the photograph's own edge is nearer, the crop goes right to it. Other boxes
+get no margin, so an edge may touch them.
 ```sh
-../tmp/cropdesk -count 1 -margin 5 -wanted 112,10,24,30 -wanted 14,15,26,26 \
-  "$(go env GOROOT)/src/image/testdata/video-001.png"
+tmp/cropdesk -count 1 -margin 5 -wanted 112,10,24,30 -wanted 14,15,26,26 "$photo"
 ```
 The banner now starts five pixels above that box, and the strip has five on each side of it:
 ```text
@@ -69,39 +137,25 @@ shape leaves the largest margin that one could, which may be 0, and the answer d
 the strip can't be any wider, so with `-margin 8` it still leaves 5. A negative margin is refused,
 which Go reports as `ErrMargin`.
 
-## Call it from Go
-In your go.mod, require `newscrop v0.0.0`, and replace it with the path of the go/ folder. If you
-vendor your dependencies, run `go mod vendor` after each build of the library, so that it copies go/lib.
-```go
-choices, err := newscrop.Choose(photo, newscrop.Request{
-	Shapes:    []newscrop.Shape{{Width: 16, Height: 9, MinWidth: 1200}, {Width: 1, Height: 1}},
-	Essential: []image.Rectangle{image.Rect(2400, 900, 3000, 1700)},
-	Uncut:     []image.Rectangle{image.Rect(4100, 1000, 4600, 1600)},
-	Wanted:    []image.Rectangle{image.Rect(1440, 900, 1960, 1576), image.Rect(300, 950, 820, 1626)},
-	Count:     3,
-	Margin:    100,
-})
-if err != nil {
-	return err
-}
-for _, choice := range choices {
-	if !choice.Available() {
-		fmt.Println(choice.Shape, "is unavailable:", choice.Reason)
-		continue
-	}
-	fmt.Println(choice.Shape, choice.Crops[0].Area)
-	for _, lost := range choice.LeftOut {
-		fmt.Println("leaves out", lost.Index, lost.Reason) // An index into Wanted, from 0.
-	}
-}
-```
-Any number of goroutines may call it at once. On one core, three shapes from a 24-megapixel
-`*image.RGBA` with ten boxes take about 0.1 s. Other kinds of image are first copied into one.
+## Limits
+**A service has to limit its own calls.** Any number of goroutines may call `Choose` at once, but
+hundreds at once take gigabytes, and the process may keep that memory afterward. On one shared
+24-megapixel photograph, bursts of 8 calls took 0.1 GB, bursts of 100 took about 2 GB, and 1,000 at
+once took 5 GB.
 
-A call has no time limit, and can't be canceled, so limit what you pass on from outside. Time grows
-faster than the number of boxes, whether they overlap or are scattered: 2 s or less for 250, up to
-40 s for 1,000, and from 30 s to 3 minutes for 2,000. A `Count` in the tens of thousands takes several
-seconds too, if the boxes leave that many crops.
+**Pixels are read as they're stored.** Alpha is ignored, so what's transparent counts as black.
+Neither the library nor cropdesk applies a JPEG's EXIF rotation, so turn the photograph upright first.
+
+**cropdesk's saved crops are always PNGs, and lose the color profile and the credit.** So one that
+isn't sRGB would be shown in the wrong colors. They're also slow to write from a large JPEG. One of
+24 megapixels took 0.7 s to crop, and 74 s with `-out`, which wrote nine PNGs of 144 MB in all.
+
+**A call has no time limit, and can't be canceled,** so limit what you pass on from outside. On one
+core, three shapes from a 24-megapixel `*image.RGBA` with ten boxes take about 0.1 s. Other kinds of
+image are first copied into one. Time grows faster than the number of boxes, whether they overlap or
+are scattered. A list of 250 takes 2 s or less, one of 1,000 takes up to 40 s, and one of 2,000 takes
+from 30 s to 3 minutes. A `Count` in the tens of thousands takes several seconds too, if the boxes
+leave that many crops.
 
 With wanted boxes, three shapes from 24 megapixels take about this long, with or without a margin. A
 team of 40 takes 0.1 s.
@@ -117,44 +171,30 @@ Large scattered boxes are the slowest kind of list that's known, since they leav
 and every larger size has to be ruled out. `go test -bench .` in go/ times such requests, and checks
 each answer with the clock stopped.
 
-## How it chooses
-1. It maps interest, from detail and color contrast, into running-sum tables (src/interest.stet).
-   Light grain that covers the photograph evenly doesn't count as detail.
-2. It settles which wanted boxes the shape keeps (src/subjects.stet), by trying to grow each into a
-   crop (src/hold.stet). From here on those count as essential, and the others as uncut.
-3. It grows the essential boxes by as much of the margin as fits (src/margin.stet). Only the next
-   two steps see them grown.
-4. It finds the largest size at which a crop qualifies, searching to the pixel (src/fit.stet).
-5. It slides windows of that size, and down to half of it, over the picture (src/candidates.stet).
-6. A window scores for the interest that it keeps and for centering it and the essential boxes. It
-   loses for dull area, and for edges that slice through detail (src/score.stet).
-7. It takes the best windows, and passes over near copies of better ones (src/ranking.stet).
-
-It doesn't recognize faces, so a bold sign can outscore one that isn't marked. Without its boxes,
-the example's best banner shows the lectern, and neither speaker's head.
-
 ## What's proved
 The proofs are about `choose_crops`, the function behind `Choose`. Every call of it comes to an end,
 and any answer or refusal that it gives keeps the rules below. They don't cover the Go package,
 cropdesk, how long a call takes or running out of memory. They would also all hold if reading the
 pixels or scoring panicked, so it's only tested that a well-formed request gets an answer.
 
+### Requests
+- A request is refused exactly when its photograph, a shape, a box, its count or its margin is
+  malformed, and the refusal names a part that is. Otherwise each shape gets one answer, in order.
+
 ### Crops and boxes
 A rectangle *qualifies* for a shape if it lies inside the photograph, has exactly those proportions
 and at least the least width, holds every essential box, and cuts no uncut or wanted box.
 - Every crop qualifies.
-- A shape is unavailable exactly when no rectangle of any size or position qualifies. Otherwise it
-  gets at least one crop, and no more than you asked for.
+- A shape is unavailable exactly when no rectangle of any size or position qualifies, and its reason
+  is the one that the table of reasons gives.
+- Any other shape gets at least one crop, and no more than you asked for.
 - A wanted box is left out only if no qualifying rectangle holds it with the boxes kept before it.
-  So if one could hold them all, none is left out.
-- The boxes that a shape leaves out are listed once each, in order, and are wholly out of all its
-  crops. Every other wanted box is wholly in all of them.
-- Each reason, for a box or for a shape, is the one that the table of reasons gives.
-- A request is refused exactly when its photograph, a shape, a box, its count or its margin is
-  malformed, and the refusal names a part that is. NOTES.md lists what's refused.
+  So if one could hold them all, none is left out. Those that are left out are listed once each, in
+  order, with the reason that the table gives.
+- A box that's listed is wholly out of all of the shape's crops. Every other wanted box is wholly in
+  all of them.
 
 ### Margins
-A shape's *subjects* are the essential boxes and the wanted ones that it keeps.
 - If some qualifying rectangle leaves your margin around the subjects, every crop does. An edge that
   goes right to the photograph's own counts as leaving it.
 - Otherwise every crop leaves the largest margin that such a rectangle could, which may be 0.
@@ -187,25 +227,45 @@ them are also proved never to overflow or panic.
 ## What's only tested, or checked as it runs
 - Reading the pixels, the running sums, the interest map and the score are each tested against a
   plain version. Those versions have their own copies of the weights, so tune both together.
-- That high scores go to good crops is tested on painted scenes, including that the best crop shows
-  a lone subject in photographs of up to 12:1. The weights were set by eye.
-- That grain costs no plain subject is tested with even grain of up to 10 levels in 255 either way,
-  gray or colored, with and without saving as a JPEG of quality 90. The best banner, square and strip
-  each hold the whole subject. It's a lone square, anywhere on a background of one color, and at least
-  60 levels darker or lighter in red, green and blue. Its side is from a 20th to a fifth of the
-  photograph's shorter one, which is from 200 to 4,000 pixels and at least half of the longer. A
-  fainter or smaller subject may be missed, and so may one in heavier or uneven grain.
-- That windows start flush with each edge and at the center is tested.
-- That a shape gets the very same crops, in the same order, as with its boxes marked essential and
-  uncut by hand is tested. So is that a shape with no subjects gets the very same crops with a
-  margin as without. The proofs leave open the order of crops that tie in both score and distance
-  from the center.
-- The Go package and cropdesk are tested, including coordinates, errors, reasons, the numbering of
-  wanted boxes, availability, what's kept and margins against a search of every rectangle, calls
-  from many goroutines, a photograph of 100 megapixels and the cropdesk examples above. So is that an
-  `*image.RGBA` isn't copied, and gets the same answer wherever its pixels are kept, and that a
-  vendored copy builds and gives the same answers.
-  `go test ./...` in go/ runs those tests. On Linux, one also checks that a call frees its memory.
-- That staggered crowds of 300 wanted faces take five seconds at most is tested, as is one of 500.
+- Painted scenes test that high scores go to good crops, and that the best crop shows a lone,
+  unmarked subject in photographs of up to 12:1. The weights were set by eye.
+- Other scenes test that light grain doesn't hide such a subject, which the best banner, square and
+  strip each have to hold whole. The grain is even, gray or colored, and of up to 10 levels in 255
+  either way, with and without saving as a JPEG of quality 90. The subject is a lone square, anywhere
+  on a background of one color, and at least 60 levels darker or lighter in red, green and blue. Its
+  side is from a 20th to a fifth of the photograph's shorter one, which is from 200 to 4,000 pixels
+  and at least half of the longer. A fainter or smaller subject may be missed, and so may one in
+  heavier or uneven grain.
+- The tests check that windows start flush with each edge and at the center.
+- The tests check that a shape gets the very same crops, in the same order, as with its boxes marked
+  essential and uncut by hand. They also check that a shape with no subjects gets the very same crops
+  with a margin as without. The proofs leave open the order of crops that tie in both score and
+  distance from the center.
+- The Go package's tests cover coordinates, errors, reasons and the numbering of wanted boxes. They
+  compare availability, what's kept and margins with a search of every rectangle, and try calls from
+  many goroutines and a photograph of 100 megapixels.
+- They also check that an `*image.RGBA` isn't copied, and gets the same answer wherever its pixels
+  are kept, and that a vendored copy builds and gives the same answers. On Linux, one checks that a
+  call frees its memory.
+- Staggered crowds of 300 wanted faces, and one of 500, are tested to take five seconds at most.
+- cropdesk's tests cover its options, its exit statuses, the files that it saves and its examples above.
 - In reading the pixels, mapping interest and scoring, indexes and overflow are checked as the
   library runs. If a check failed, `Choose` would return an error.
+
+`stet prove` checks the proofs, and `stet test --scripts` runs all of the tests, including Go's.
+
+## How it chooses
+newscrop.stet has the entry point and its claims. It checks the request (src/request.stet), takes
+the first step below once, and takes the others for each shape (src/choose.stet).
+1. It maps interest, from detail and color contrast, into running-sum tables (src/interest.stet).
+   Light grain that covers the photograph evenly doesn't count as detail.
+2. It settles which wanted boxes the shape keeps (src/subjects.stet), by trying to grow each into a
+   crop (src/hold.stet). From here on those count as essential, and the others as uncut.
+3. It grows the essential boxes by as much of the margin as fits (src/margin.stet). Only the next
+   two steps see them grown.
+4. It finds the largest size at which a crop qualifies, searching to the pixel (src/fit.stet).
+5. It slides windows of that size, and down to half of it, over the picture (src/candidates.stet).
+6. A window scores for the interest that it keeps and for centering it and the *envelope*, which is
+   the smallest box around the subjects. It loses for dull area, and for edges that slice through
+   detail (src/score.stet).
+7. It takes the best windows, and passes over near copies of better ones (src/ranking.stet).

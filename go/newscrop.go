@@ -112,7 +112,8 @@ var (
 )
 
 // Choose returns a choice for each of the request's shapes, in order. A shape that's unavailable
-// isn't an error. Any number of goroutines may call it at once.
+// isn't an error. Any number of goroutines may call it at once, but hundreds take gigabytes, so a
+// service should limit its calls.
 //
 // An *image.RGBA is read in place, and any other kind of image is first copied into one.
 func Choose(photo image.Image, request Request) ([]Choice, error) {
