@@ -144,7 +144,8 @@ hundreds at once take gigabytes, and the process may keep that memory afterward.
 once took 5 GB.
 
 **Pixels are read as they're stored.** Alpha is ignored, so what's transparent counts as black.
-Neither the library nor cropdesk applies a JPEG's EXIF rotation, so turn the photograph upright first.
+Neither the library nor cropdesk applies a JPEG's EXIF rotation, so turn the photograph upright
+first.
 
 **cropdesk's saved crops are always PNGs, and lose the color profile and the credit.** So one that
 isn't sRGB would be shown in the wrong colors. They're also slow to write from a large JPEG. One of
@@ -248,7 +249,8 @@ them are also proved never to overflow or panic.
   are kept, and that a vendored copy builds and gives the same answers. On Linux, one checks that a
   call frees its memory.
 - Staggered crowds of 300 wanted faces, and one of 500, are tested to take five seconds at most.
-- cropdesk's tests cover its options, its exit statuses, the files that it saves and its examples above.
+- cropdesk's tests cover its options, its exit statuses, the files that it saves and its examples
+  above.
 - In reading the pixels, mapping interest and scoring, indexes and overflow are checked as the
   library runs. If a check failed, `Choose` would return an error.
 

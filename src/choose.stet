@@ -48,8 +48,10 @@ pub fn choose_for_shape(
   candidates = list_candidates(photo, shape, make_room(photo, shape, settled, margin))
   if candidates.is_empty() { return :unavailable(why_unavailable(photo, shape, marks)) }
 
+  // Settling makes each kept box essential, so a crop that qualifies shows just those.
   prove every area in candidates { qualifies(area, photo, shape, settled) }
   prove every area in candidates { matches_list(area, marks, left_out) }
+
   scored = candidates.map(area => Crop { area, score: scorer.score(area) })
   :available(Selection { crops: best_distinct(scored, photo, count), left_out })
 }
